@@ -1,0 +1,3 @@
+# Ranked Ballot Readback
+
+Reads a short typed ranking, and says in plain sentences how it would be counted.
