@@ -1,0 +1,91 @@
+const lenient = Rules { ties: :allow, gaps: :ignore, repeats: :ignore }
+
+fn ranking(rules: Rules, ballot: Ballot) -> Ballot { count(rules, ballot).ranking }
+
+fn reasons(rules: Rules, ballot: Ballot) -> List<Reason> {
+  count(rules, ballot).outcomes.flat_map(outcome => outcome.uncounted.map(mark => mark.reason))
+}
+
+fn stopped(rank: Int, cause: StopCause) -> Reason { :stopped(Stop { rank, cause }) }
+
+test "each rule for ties" {
+  ballot: Ballot = [[1], [3, 2], [4]]
+  expect ranking(lenient, ballot) == [[1], [2, 3], [4]]
+  expect ranking(Rules { ..lenient, ties: :ignore }, ballot) == [[1], [4]]
+  expect reasons(Rules { ..lenient, ties: :ignore }, ballot) == [:ignored_tie, :ignored_tie]
+  expect ranking(Rules { ..lenient, ties: :stop }, ballot) == [[1]]
+  expect reasons(Rules { ..lenient, ties: :stop }, ballot) == List.filled(3, stopped(2, :tie))
+}
+
+test "each rule for skipped ranks" {
+  ballot: Ballot = [[1], [], [2], [], [], [3]]
+  expect ranking(lenient, ballot) == [[1], [2], [3]]
+  expect ranking(Rules { ..lenient, gaps: :stop }, ballot) == [[1]]
+  expect ranking(Rules { ..lenient, gaps: :stop_at_two }, ballot) == [[1], [2]]
+  expect reasons(Rules { ..lenient, gaps: :stop_at_two }, ballot) == [stopped(5, :two_gaps)]
+  expect reasons(Rules { ..lenient, gaps: :stop }, [[], [1]]) == [stopped(1, :gap)]
+}
+
+test "each rule for repeats" {
+  ballot: Ballot = [[1], [2, 1], [3]]
+  expect ranking(lenient, ballot) == [[1], [2], [3]]
+  expect reasons(lenient, ballot) == [:already_counted]
+  expect reasons(Rules { ..lenient, repeats: :stop }, ballot) == List.filled(3, stopped(2, :repeat))
+}
+
+test "one candidate twice at a rank is neither a tie nor a repeat" {
+  strict = Rules { ties: :stop, gaps: :stop, repeats: :stop }
+  expect ranking(strict, [[1, 1], [2]]) == [[1], [2]]
+  expect reasons(strict, [[1, 1], [2]]) == [:doubled]
+}
+
+test "an ignored tie is neither a gap nor a first mention" {
+  rules = Rules { ties: :ignore, gaps: :stop, repeats: :stop }
+  expect ranking(rules, [[1, 2], [1], [1, 3], [2]]) == [[1], [2]]
+}
+
+test "a skipped rank uses up one of the contest's ranks" {
+  expect reasons(Rules { ..lenient, rank_limit: 2 }, [[1], [], [2]]) == [stopped(3, :rank_limit)]
+}
+
+// A plain model, written from the rules' descriptions. It treats a rank as a row of ovals.
+fn model_ranking(rules: Rules, ballot: Ballot) -> Ballot {
+  var choices: Ballot = [], seen = Set<Int>(), gaps_in_a_row = 0
+  for marks in ballot.first_items(rules.rank_limit else ballot.size) {
+    ovals = Set.of(marks).keys().sorted()
+    gaps_in_a_row = if ovals.is_empty() { gaps_in_a_row + 1 } else { 0 }
+    if rules.gaps == :stop and gaps_in_a_row == 1 { break }
+    if rules.gaps == :stop_at_two and gaps_in_a_row == 2 { break }
+    if ovals.size > 1 and rules.ties == :stop { break }
+    if ovals.size > 1 and rules.ties == :ignore { continue }
+
+    fresh = ovals.filter(oval => not seen.has(oval))
+    if fresh.size < ovals.size and rules.repeats == :stop { break }
+    for oval in fresh { seen.add(oval) }
+    if fresh.size > 0 { choices.push(fresh) }
+  }
+
+  choices
+}
+
+test "every small ballot matches the model, under every set of rules" {
+  rows: Ballot = [[], [1], [2], [3], [1, 1], [2, 1], [2, 3]]
+  rules = Rules {
+    ties: each(TieRule.all),
+    gaps: each(GapRule.all),
+    repeats: each(RepeatRule.all),
+    rank_limit: RankLimit.of(each(0, 3)),
+  }
+
+  for code in 0..7 * 7 * 7 * 7 {
+    ballot = [code % 7, code / 7 % 7, code / 49 % 7, code / 343].map(row => copy rows[row])
+    expect ranking(rules, ballot) == model_ranking(rules, ballot)
+  }
+}
+
+type FewCandidates = Int where 1 <= it <= 6
+
+test "longer ballots match the model" (rules: Rules, rows: List<List<FewCandidates>>) {
+  ballot = rows.map(row => row.map(number => Candidate(number)))
+  expect ranking(rules, ballot) == model_ranking(rules, ballot)
+}
