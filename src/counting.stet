@@ -34,6 +34,78 @@ pub data Count {
   ranking: Ballot,          // the effective ranking
 }
 
+// Each mark is either counted or rejected with a reason, and nothing else is.
+pub spec fn accounts_for(outcome: Outcome, marks: [Candidate]) -> Bool {
+  outcome.counted.size + outcome.uncounted.size == marks.size
+    and marks.all(
+      mark => outcome.counted.has(mark) or outcome.uncounted.any(lost => lost.candidate == mark)
+    )
+    and outcome.counted.all(candidate => marks.has(candidate))
+    and outcome.uncounted.all(lost => marks.has(lost.candidate))
+}
+
+spec fn is_ascending(marks: [Candidate]) -> Bool {
+  every i in 1..marks.size { marks[i - 1] < marks[i] }
+}
+
+spec fn has_no_repeat(ballot: [List<Candidate>]) -> Bool {
+  every later in 0..ballot.size {
+    every earlier in 0..later {
+      every mark in ballot[later] { not ballot[earlier].has(mark) }
+    }
+  }
+}
+
+// A ranking with no gap, no repeat, no forbidden tie and no more ranks than the contest has.
+pub spec fn is_clean(rules: Rules, ballot: [List<Candidate>]) -> Bool {
+  has_no_repeat(ballot)
+    and ballot.size <= (rules.rank_limit else ballot.size)
+    and every marks in ballot {
+      is_ascending(marks) and (marks.size == 1 or (marks.size > 1 and rules.ties == :allow))
+    }
+}
+
+spec fn has_two_candidates(marks: [Candidate]) -> Bool {
+  any one in marks {
+    any other in marks { one != other }
+  }
+}
+
+spec fn repeats_earlier(ballot: [List<Candidate>], index: Int, mark: Candidate) -> Bool {
+  any earlier in 0..ballot.size { earlier < index and ballot[earlier].has(mark) }
+}
+
+spec fn is_true_stop(rules: Rules, ballot: [List<Candidate>], stop: Stop) -> Bool {
+  index = stop.rank - 1
+  0 <= index < ballot.size and match stop.cause {
+    :rank_limit => rules.rank_limit is some(limit) and stop.rank > limit
+    :gap => rules.gaps == :stop and ballot[index].size == 0
+    :two_gaps => rules.gaps == :stop_at_two
+      and index > 0
+      and ballot[index - 1].size == 0
+      and ballot[index].size == 0
+    :tie => rules.ties == :stop and has_two_candidates(ballot[index])
+    :repeat => rules.repeats == :stop
+      and any mark in ballot[index] { repeats_earlier(ballot, index, mark) }
+  }
+}
+
+// The reason that's given for a mark at this index is true of the ballot and of the contest's
+// rules.
+pub spec fn is_true_reason(
+  rules: Rules,
+  ballot: [List<Candidate>],
+  index: Int,
+  lost: Uncounted,
+) -> Bool {
+  0 <= index < ballot.size and match lost.reason {
+    :stopped(stop) => stop.rank <= index + 1 and is_true_stop(rules, ballot, stop)
+    :ignored_tie => rules.ties == :ignore and has_two_candidates(ballot[index])
+    :already_counted => repeats_earlier(ballot, index, lost.candidate)
+    :doubled => ballot[index].count_of(lost.candidate) > 1
+  }
+}
+
 // Naming one candidate twice isn't a tie, as it would fill just one oval.
 fn is_tie(marks: [Candidate]) -> Bool { marks.any(mark => mark != marks[0]) }
 
@@ -76,8 +148,35 @@ fn reject_all(marks: [Candidate], reason: Reason) -> Outcome {
 
 // Counts each candidate who isn't in the ranking yet, once.
 fn count_new(marks: [Candidate], ranking: Ballot) -> Outcome {
+  claim accounts_for(result, marks)
+  claim is_ascending(result.counted)
+  claim every lost in result.uncounted {
+    (lost.reason == :already_counted and is_ranked(ranking, lost.candidate))
+      or (lost.reason == :doubled and marks.count_of(lost.candidate) > 1)
+  }
+
+  claim every candidate in result.counted { not is_ranked(ranking, candidate) }
+  claim if is_ascending(marks) and marks.all(mark => not is_ranked(ranking, mark)) {
+    result.counted == marks
+  }
+
   var counted = List<Candidate>(), uncounted = List<Uncounted>()
-  for candidate in marks {
+  for at, candidate in marks {
+    invariant accounts_for(Outcome { counted, uncounted }, marks[..at])
+    invariant every i in 0..counted.size {
+      every j in 0..i { counted[i] != counted[j] }
+    }
+
+    invariant every lost in uncounted {
+      (lost.reason == :already_counted and is_ranked(ranking, lost.candidate))
+        or (lost.reason == :doubled and marks.count_of(lost.candidate) > 1)
+    }
+
+    invariant every mark in counted { not is_ranked(ranking, mark) }
+    invariant if is_ascending(marks) and marks.all(mark => not is_ranked(ranking, mark)) {
+      counted == marks[..at]
+    }
+
     if is_ranked(ranking, candidate) {
       uncounted.push(Uncounted { candidate, reason: :already_counted })
     } else if counted.has(candidate) {
@@ -92,14 +191,50 @@ fn count_new(marks: [Candidate], ranking: Ballot) -> Outcome {
 }
 
 fn count_rank(rules: Rules, marks: [Candidate], ranking: Ballot, stop: Stop?) -> Outcome {
+  claim accounts_for(result, marks)
+
   if stop is some(reached) { return reject_all(marks, :stopped(reached)) }
   if rules.ties == :ignore and is_tie(marks) { return reject_all(marks, :ignored_tie) }
   count_new(marks, ranking)
 }
 
 pub fn count(rules: Rules, ballot: Ballot) -> Count {
+  // No mark goes missing, and none is made up.
+  claim result.outcomes.size == ballot.size
+  claim every i in 0..ballot.size { accounts_for(result.outcomes[i], ballot[i]) }
+
+  claim every i in 0..ballot.size {
+    every lost in result.outcomes[i].uncounted { is_true_reason(rules, ballot, i, lost) }
+  }
+
+  // The effective ranking is just what was counted, in the voter's order.
+  claim result.ranking
+    == result.outcomes.map(outcome => outcome.counted).filter(counted => counted.size > 0)
+  claim is_clean(rules, result.ranking)
+
+  // A voter who makes no mistake loses nothing.
+  claim if is_clean(rules, ballot) { result.ranking == ballot }
+
   var outcomes = List<Outcome>(), ranking: Ballot = [], stop: Stop? = none
   for index, marks in ballot {
+    invariant outcomes.size == index and ranking.size <= index
+    invariant every i in 0..index { accounts_for(outcomes[i], ballot[i]) }
+    invariant ranking == outcomes.map(done => done.counted).filter(counted => counted.size > 0)
+    invariant is_clean(rules, ranking)
+    invariant every choice in ranking {
+      every mark in choice { repeats_earlier(ballot, index, mark) }
+    }
+
+    invariant if stop is some(reached) {
+      reached.rank <= index and is_true_stop(rules, ballot, reached)
+    }
+
+    invariant every i in 0..index {
+      every lost in outcomes[i].uncounted { is_true_reason(rules, ballot, i, lost) }
+    }
+
+    invariant if is_clean(rules, ballot) { stop is none and ranking == ballot[..index] }
+
     if stop is none and stop_cause(rules, ballot, index, ranking) is some(cause) {
       stop = Stop { rank: index + 1, cause }
     }
