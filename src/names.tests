@@ -1,0 +1,60 @@
+fn found(names: [Str], fragment: Str) -> List<Candidate> {
+  matches(names.map(name => words_of(name)), words_of(fragment))
+}
+
+test "a fragment is the start of any word of a name" {
+  names = ["Maria Okafor", "Ann Smith-Jones", "Omar Said"]
+  expect found(names, "mar") == [1]
+  expect found(names, "OKA") == [1]
+  expect found(names, "jon") == [2]
+  expect found(names, "s") == [2, 3]
+  expect found(names, "kafor") == []
+}
+
+test "several words narrow it down, in order" {
+  names = ["Mary J. Kim", "Mary Kimball", "Ann Bell", "Ann Adams"]
+  expect found(names, "m j") == [1]
+  expect found(names, "ann a") == [4]
+  expect found(names, "mary kim") == [1, 2]
+  expect found(names, "kim mary") == []
+}
+
+test "a whole name still fits a longer one" {
+  expect found(["Lee", "Leena"], "Lee") == [1, 2]
+  expect found(["Ann Lee", "Ann Lee"], "Ann Lee") == [1, 2]
+}
+
+test "accents and apostrophes neither hide a name nor choose between two" {
+  expect found(["José Díaz", "Joseph Wu"], each("jose", "josé", "jose\u{301}")) == [1, 2]
+  expect found(["Zoë O’Brien", "Oba Eze"], each("obr", "o'br", "zoe")) == [1]
+  expect found(["Łukasz Weiß"], "luk weiss") == [1]
+}
+
+test "other scripts work too" {
+  names = ["Οδυσσέας", "किरण राव", "कमल", "王小明"]
+  expect found(names, "ΟΔΥΣ") == [1]
+  expect found(names, "कि") == [2]
+  expect found(names, "王") == [4]
+}
+
+test "punctuation alone fits nobody, even a lone candidate" {
+  expect found(["Ann"], each("", "?", "-", "'")) == []
+}
+
+type Word = a | ab | abc | b
+
+// Tries every way to pair the fragment's words with the name's.
+fn model_fits(fragment: [Text], name: [Text]) -> Bool {
+  if fragment.is_empty() { return true }
+  for at, word in name {
+    if word.starts_with(fragment[0]) and model_fits(fragment[1..], name[at + 1..]) { return true }
+  }
+
+  false
+}
+
+test "taking the first word that fits misses no match" (fragment: [Word; 3], name: [Word; 5]) {
+  typed = fragment[..each(1..=3)].map(word => "{word.name}")
+  full = name.map(word => "{word.name}")
+  expect fits(typed, full) == model_fits(typed, full)
+}
