@@ -1,11 +1,12 @@
 // Reads a contest file, which has one `setting: value` on each line.
 import unicode
 import ./counting { Candidate, GapRule, RankLimit, RepeatRule, Rules, TieRule }
+import ./names { Name }
 
-// The first name has ballot number 1.
-pub data Contest { title: Text, rules: Rules, names: List<Text> }
+// The first candidate has ballot number 1.
+pub data Contest { title: Text, rules: Rules, candidates: List<Name> }
 
-pub fn Contest.name(self, candidate: Candidate) -> Str { @names[candidate - 1] }
+pub fn Contest.name(self, candidate: Candidate) -> Str { @candidates[candidate - 1].text }
 
 pub table Setting | label: Str      | expects: Str {
   contest         | "contest"       | "a title"
@@ -88,7 +89,7 @@ pub fn parse(text: Str) -> Contest {
 
   title = required_entry(entries, :contest).value
   rules = read_rules(entries)
-  names = entries.filter(entry => entry.setting == :candidate).map(entry => copy entry.value)
-  if names.is_empty() { fail Problem.missing(:candidate) }
-  Contest { title, rules, names }
+  candidates = entries.filter(entry => entry.setting == :candidate).map(entry => Name(entry.value))
+  if candidates.is_empty() { fail Problem.missing(:candidate) }
+  Contest { title, rules, candidates }
 }

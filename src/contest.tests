@@ -7,7 +7,7 @@ test "reads the example contest" {
   contest = parse(example_file.utf8_lossy())
   expect contest.title == "Mayor of Willow Creek"
   expect contest.rules == Rules { ties: :stop, gaps: :stop_at_two, repeats: :ignore, rank_limit: 5 }
-  expect contest.names.size == 6
+  expect contest.candidates.size == 6
   expect contest.name(1) == "Maria Okafor" and contest.name(6) == "Zoë O'Brien"
 }
 

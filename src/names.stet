@@ -6,6 +6,10 @@ import ./counting { Candidate }
 // A name or a fragment, as words without case, accents or punctuation.
 pub type Words = List<Text>
 
+pub type Name { pub readonly text: Text, pub readonly words: Words }
+
+pub fn Name.new(text: Str) -> Name { Name { text, words: words_of(text) } }
+
 fn is_part_of_word(c: Char) -> Bool {
   unicode.is_letter(c)
     or unicode.is_digit(c)
@@ -33,13 +37,13 @@ pub fn fits(fragment: Words, name: Words) -> Bool {
 }
 
 // Returns everyone that the fragment fits, in ballot order.
-pub fn matches(names: [Words], fragment: Words) -> List<Candidate> {
-  claim every i in 0..names.size { result.has(i + 1) == fits(fragment, names[i]) }
+pub fn matches(names: [Name], fragment: Words) -> List<Candidate> {
+  claim every i in 0..names.size { result.has(i + 1) == fits(fragment, names[i].words) }
   claim every candidate in result { candidate <= names.size }
 
   var found = List<Candidate>()
   for index, name in names {
-    if fits(fragment, name) { found.push(index + 1) }
+    if fits(fragment, name.words) { found.push(index + 1) }
   }
 
   found

@@ -1,5 +1,5 @@
 fn found(names: [Str], fragment: Str) -> List<Candidate> {
-  matches(names.map(name => words_of(name)), words_of(fragment))
+  matches(names.map(name => Name(name)), words_of(fragment))
 }
 
 test "a fragment is the start of any word of a name" {

@@ -1,0 +1,70 @@
+// Reads and writes lines such as `mar>2>lee=kim`.
+import unicode
+import ./counting { Ballot, Candidate }
+import ./names { Name }
+
+// What was typed at each rank, before any name is looked up.
+pub type Entries = List<List<Text>>
+
+pub type Doubt = no_such_number | no_such_name | several(List<Candidate>)
+
+// An entry that isn't understood, and where it is in its Entries.
+pub data Question { rank_index: Size, position: Size, typed: Text, doubt: Doubt }
+
+pub fn split_tie(text: Str) -> List<Text> { text.split('=').map(entry => copy entry) }
+
+pub fn split(line: Str) -> Entries { line.split('>').map(rank => split_tie(rank)) }
+
+pub fn is_number(text: Str) -> Bool { text.size > 0 and text.bytes.all(byte => byte.is_digit()) }
+
+// Returns the candidate that one entry stands for, or none if it's blank or 0.
+pub fn identify(candidates: [Name], entry: Str) -> Candidate? fails Doubt {
+  text = unicode.trim(entry)
+  if text.is_empty() { return none }
+
+  if is_number(text) {
+    number = text.parse_digits(10) else fail Doubt.no_such_number
+    if number > candidates.size { fail Doubt.no_such_number }
+    return Candidate.of(number)
+  }
+
+  found = names.matches(candidates, names.words_of(text))
+  if found.is_empty() { fail Doubt.no_such_name }
+  if found.size > 1 { fail Doubt.several(found) }
+  found[0]
+}
+
+pub fn resolve_rank(candidates: [Name], rank_index: Size, entries: [Text]) -> List<Candidate> {
+  var marks = List<Candidate>()
+  for position, entry in entries {
+    mark = identify(candidates, entry) catch doubt {
+      fail Question { rank_index, position, typed: unicode.trim(entry), doubt }
+    }
+
+    if mark is some(candidate) { marks.push(candidate) }
+  }
+
+  marks
+}
+
+// Empty ranks after the last mark are just the unused part of the ballot, and not gaps.
+pub fn drop_unused_ranks(edit ballot: Ballot) {
+  while ballot.last() is some(marks) and marks.is_empty() { _ = ballot.pop() }
+}
+
+// Fails with a Question about the first entry that isn't understood. Leaving that entry out could
+// change what counts at the other ranks, so there's no partial answer.
+pub fn resolve(candidates: [Name], entries: Entries) -> Ballot {
+  var ballot: Ballot = []
+  for rank_index, rank in entries { ballot.push(resolve_rank(candidates, rank_index, rank)) }
+  drop_unused_ranks(edit ballot)
+  ballot
+}
+
+fn write_tie(marks: [Candidate]) -> Text { marks.map(mark => "{mark}").join("=") }
+
+// Writes an effective ranking by ballot number, since a name could fit more than one candidate.
+// An empty one is 0, which a screen reader can speak.
+pub fn normalized_line(ranking: Ballot) -> Text {
+  if ranking.is_empty() { "0" } else { ranking.map(marks => write_tie(marks)).join(">") }
+}
