@@ -40,6 +40,7 @@ pub fn fits(fragment: Words, name: Words) -> Bool {
 pub fn matches(names: [Name], fragment: Words) -> List<Candidate> {
   claim every i in 0..names.size { result.has(i + 1) == fits(fragment, names[i].words) }
   claim every candidate in result { candidate <= names.size }
+  claim every i in 1..result.size { result[i - 1] < result[i] }
 
   var found = List<Candidate>()
   for index, name in names {

@@ -19,6 +19,24 @@ pub fn is_number(text: Str) -> Bool { text.size > 0 and text.bytes.all(byte => b
 
 // Returns the candidate that one entry stands for, or none if it's blank or 0.
 pub fn identify(candidates: [Name], entry: Str) -> Candidate? fails Doubt {
+  spec typed = unicode.trim(entry)
+  spec fragment = names.words_of(typed)
+
+  // A fragment stands for a candidate exactly when it fits that candidate and no other.
+  claim if typed.size > 0 and not is_number(typed) {
+    every i in 0..candidates.size {
+      (succeeds and result is some(chosen) and chosen == i + 1)
+        == every j in 0..candidates.size { names.fits(fragment, candidates[j].words) == (j == i) }
+    }
+  }
+
+  claim if succeeds {
+    match result {
+      some(chosen) => chosen <= candidates.size
+      none => typed.size == 0 or typed.parse_digits(10) == some(0)
+    }
+  }
+
   text = unicode.trim(entry)
   if text.is_empty() { return none }
 
@@ -30,11 +48,21 @@ pub fn identify(candidates: [Name], entry: Str) -> Candidate? fails Doubt {
 
   found = names.matches(candidates, names.words_of(text))
   if found.is_empty() { fail Doubt.no_such_name }
-  if found.size > 1 { fail Doubt.several(found) }
+  if found.size > 1 {
+    prove names.fits(fragment, candidates[found[0] - 1].words)
+    prove names.fits(fragment, candidates[found[1] - 1].words)
+    fail Doubt.several(found)
+  }
+
   found[0]
 }
 
 pub fn resolve_rank(candidates: [Name], rank_index: Size, entries: [Text]) -> List<Candidate> {
+  claim succeeds == every entry in entries { identify(candidates, entry) succeeds }
+  claim if succeeds {
+    result == entries.filter_map(entry => identify(candidates, entry) catch _ { none })
+  }
+
   var marks = List<Candidate>()
   for position, entry in entries {
     mark = identify(candidates, entry) catch doubt {
@@ -55,6 +83,17 @@ pub fn drop_unused_ranks(edit ballot: Ballot) {
 // Fails with a Question about the first entry that isn't understood. Leaving that entry out could
 // change what counts at the other ranks, so there's no partial answer.
 pub fn resolve(candidates: [Name], entries: Entries) -> Ballot {
+  claim succeeds == every rank in entries {
+    every entry in rank { identify(candidates, entry) succeeds }
+  }
+
+  claim if succeeds {
+    result.size <= entries.size and every i in 0..entries.size {
+      resolve_rank(candidates, i, entries[i]) returns marks
+        and if i < result.size { result[i] == marks } else { marks.size == 0 }
+    }
+  }
+
   var ballot: Ballot = []
   for rank_index, rank in entries { ballot.push(resolve_rank(candidates, rank_index, rank)) }
   drop_unused_ranks(edit ballot)
