@@ -211,6 +211,9 @@ pub fn count(rules: Rules, ballot: Ballot) -> Count {
   claim result.ranking
     == result.outcomes.map(outcome => outcome.counted).filter(counted => counted.size > 0)
   claim is_clean(rules, result.ranking)
+  claim every choice in result.ranking {
+    every mark in choice { is_ranked(ballot, mark) }
+  }
 
   // A voter who makes no mistake loses nothing.
   claim if is_clean(rules, ballot) { result.ranking == ballot }

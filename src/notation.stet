@@ -1,7 +1,9 @@
 // Reads and writes lines such as `mar>2>lee=kim`.
 import unicode
-import ./counting { Ballot, Candidate }
+import ./counting { Ballot, Candidate, Rules }
 import ./names { Name }
+
+part round_trip
 
 // What was typed at each rank, before any name is looked up.
 pub type Entries = List<List<Text>>
@@ -11,11 +13,31 @@ pub type Doubt = no_such_number | no_such_name | several(List<Candidate>)
 // An entry that isn't understood, and where it is in its Entries.
 pub data Question { rank_index: Size, position: Size, typed: Text, doubt: Doubt }
 
-pub fn split_tie(text: Str) -> List<Text> { text.split('=').map(entry => copy entry) }
+pub fn split_tie(text: Str) -> List<Text> {
+  claim result == text.parts('=')
 
-pub fn split(line: Str) -> Entries { line.split('>').map(rank => split_tie(rank)) }
+  text.split('=').map(entry => copy entry)
+}
+
+pub fn split(line: Str) -> Entries {
+  claim result.size == line.parts('>').size
+  claim every i in 0..result.size { result[i] == line.parts('>')[i].parts('=') }
+
+  line.split('>').map(rank => split_tie(rank))
+}
 
 pub fn is_number(text: Str) -> Bool { text.size > 0 and text.bytes.all(byte => byte.is_digit()) }
+
+// The entries are all ballot numbers, or 0.
+spec fn are_numbers(candidates: [Name], entries: [Text]) -> Bool {
+  every entry in entries {
+    entry.parse_digits(10) is some(number) and number <= candidates.size
+  }
+}
+
+spec fn numbered_marks(entries: [Text]) -> [Int] {
+  entries.map(entry => value_of_digits(entry, 10)).filter(number => number > 0)
+}
 
 // Returns the candidate that one entry stands for, or none if it's blank or 0.
 pub fn identify(candidates: [Name], entry: Str) -> Candidate? fails Doubt {
@@ -28,6 +50,10 @@ pub fn identify(candidates: [Name], entry: Str) -> Candidate? fails Doubt {
       (succeeds and result is some(chosen) and chosen == i + 1)
         == every j in 0..candidates.size { names.fits(fragment, candidates[j].words) == (j == i) }
     }
+  }
+
+  claim if entry.parse_digits(10) is some(number) and number <= candidates.size {
+    succeeds and result == Candidate.of(number)
   }
 
   claim if succeeds {
@@ -63,6 +89,8 @@ pub fn resolve_rank(candidates: [Name], rank_index: Size, entries: [Text]) -> Li
     result == entries.filter_map(entry => identify(candidates, entry) catch _ { none })
   }
 
+  claim if are_numbers(candidates, entries) { succeeds and result == numbered_marks(entries) }
+
   var marks = List<Candidate>()
   for position, entry in entries {
     mark = identify(candidates, entry) catch doubt {
@@ -94,16 +122,55 @@ pub fn resolve(candidates: [Name], entries: Entries) -> Ballot {
     }
   }
 
+  claim if entries.all(rank => are_numbers(candidates, rank)) {
+    succeeds and every i in 0..entries.size {
+      if i < result.size {
+        result[i] == numbered_marks(entries[i])
+      } else {
+        numbered_marks(entries[i]).size == 0
+      }
+    }
+  }
+
+  claim if succeeds and result.size > 0 { result[result.size - 1].size > 0 }
+
   var ballot: Ballot = []
   for rank_index, rank in entries { ballot.push(resolve_rank(candidates, rank_index, rank)) }
   drop_unused_ranks(edit ballot)
   ballot
 }
 
-fn write_tie(marks: [Candidate]) -> Text { marks.map(mark => "{mark}").join("=") }
+fn write_tie(marks: [Candidate]) -> Text {
+  claim result == tie_text(marks)
+
+  marks.map(mark => "{mark}").join("=")
+}
 
 // Writes an effective ranking by ballot number, since a name could fit more than one candidate.
 // An empty one is 0, which a screen reader can speak.
 pub fn normalized_line(ranking: Ballot) -> Text {
+  claim result == if ranking.size == 0 { "0" } else { line_text(ranking) }
+
   if ranking.is_empty() { "0" } else { ranking.map(marks => write_tie(marks)).join(">") }
+}
+
+pub spec fn is_on_roster(candidates: [Name], ballot: [List<Candidate>]) -> Bool {
+  every marks in ballot {
+    every mark in marks { mark <= candidates.size }
+  }
+}
+
+// Whatever the ballot and the rules, the normalized line is understood without a question, and
+// counts as the same effective ranking.
+pub proof fn normalized_line_reads_back(candidates: [Name], rules: Rules, ballot: Ballot) {
+  require is_on_roster(candidates, ballot)
+
+  spec ranking = counting.count(rules, ballot).ranking
+  claim resolve(candidates, split(normalized_line(ranking))) returns again
+    and again == ranking
+    and counting.count(rules, again).ranking == ranking
+
+  prove is_on_roster(candidates, ranking)
+  prove every marks in ranking { marks.size > 0 }
+  ranking_reads_back(candidates, ranking)
 }

@@ -1,0 +1,85 @@
+// Lemmas for the proof that a normalized line reads back.
+part of notation
+
+spec fn tie_text(marks: [Candidate]) -> [u8] { marks.map(mark => decimal(mark)).join("=") }
+
+spec fn line_text(ranking: [List<Candidate>]) -> [u8] {
+  ranking.map(marks => tie_text(marks)).join(">")
+}
+
+proof fn split_undoes_join(pieces: [[u8]], separator: u8) {
+  require pieces.size > 0, every piece in pieces { not piece.has(separator) }
+  decreases pieces.size
+
+  claim pieces.join([separator]).parts(separator) == pieces
+
+  last = pieces.size - 1
+  parts_one(pieces[last], separator)
+  if last > 0 {
+    split_undoes_join(pieces[..last], separator)
+    parts_join(pieces[..last].join([separator]), separator, pieces[last])
+  }
+}
+
+proof fn join_adds_only_separator(pieces: [[u8]], separator: u8, other: u8) {
+  require other != separator, every piece in pieces { not piece.has(other) }
+
+  claim not pieces.join([separator]).has(other)
+}
+
+proof fn tie_splits_into_numbers(marks: [Candidate]) {
+  require marks.size > 0, every mark in marks { mark <= Int.max_value() }
+
+  claim tie_text(marks).parts('=') == marks.map(mark => decimal(mark))
+  claim not tie_text(marks).has('>')
+
+  numbers = marks.map(mark => decimal(mark))
+  prove every mark in marks { not decimal(mark).has('=') and not decimal(mark).has('>') } by {
+    number_reads_back(mark, 0)
+  }
+
+  split_undoes_join(numbers, '=')
+  join_adds_only_separator(numbers, '=', '>')
+}
+
+proof fn tie_reads_back(candidates: [Name], entries: [Text], marks: [Candidate]) {
+  require every mark in marks { mark <= candidates.size }
+  require entries == marks.map(mark => decimal(mark))
+
+  claim are_numbers(candidates, entries) and numbered_marks(entries) == marks
+
+  prove every i in 0..marks.size {
+    entries[i].parse_digits(10) == some(marks[i]) and value_of_digits(entries[i], 10) == marks[i]
+  } by {
+    number_reads_back(marks[i], 0)
+  }
+
+  prove entries.map(entry => value_of_digits(entry, 10)) == marks
+}
+
+proof fn ranking_reads_back(candidates: [Name], ranking: Ballot) {
+  require is_on_roster(candidates, ranking), every marks in ranking { marks.size > 0 }
+
+  claim resolve(candidates, split(normalized_line(ranking))) returns again and again == ranking
+
+  entries = split(normalized_line(ranking))
+  if ranking.size == 0 {
+    prove entries.size == 1 and entries[0].size == 1 and entries[0][0] == "0"
+    prove are_numbers(candidates, entries[0]) and numbered_marks(entries[0]).size == 0
+  } else {
+    prove every marks in ranking {
+      not tie_text(marks).has('>')
+        and tie_text(marks).parts('=') == marks.map(mark => decimal(mark))
+    } by {
+      tie_splits_into_numbers(marks)
+    }
+
+    split_undoes_join(ranking.map(marks => tie_text(marks)), '>')
+    prove entries.size == ranking.size
+    prove every i in 0..ranking.size {
+      are_numbers(candidates, entries[i]) and numbered_marks(entries[i]) == ranking[i]
+    } by {
+      tie_reads_back(candidates, entries[i], ranking[i])
+    }
+  }
+}
