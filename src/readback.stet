@@ -1,0 +1,125 @@
+// Says how a ballot would be counted. Each sentence is a line, so that a screen reader can step
+// through them.
+import messages
+import ./contest { Contest }
+import ./counting { Ballot, Candidate, Outcome, Reason, Stop, Uncounted }
+import ./notation
+
+const ordinal_words: List<Text> = [
+  "first", "second", "third", "fourth", "fifth", "sixth", "seventh", "eighth", "ninth", "tenth",
+]
+
+fn ordinal(place: Int) -> Text {
+  if ordinal_words.get(place - 1) is some(word) { return word }
+  match messages.english_plural_form(place, is_ordinal: true) {
+    "one" => "{place}st"
+    "two" => "{place}nd"
+    "few" => "{place}rd"
+    else => "{place}th"
+  }
+}
+
+// The number tells apart names that sound alike.
+pub fn describe(contest: Contest, candidate: Candidate) -> Text {
+  "{contest.name(candidate)}, number {candidate}"
+}
+
+pub fn describe_all(contest: Contest, candidates: [Candidate]) -> Text {
+  candidates.map(candidate => describe(contest, candidate)).join(", and ")
+}
+
+fn summary(outcomes: [Outcome]) -> Text {
+  counted = outcomes.sum(outcome => outcome.counted.size)
+  uncounted = outcomes.sum(outcome => outcome.uncounted.size)
+  if counted == 0 { return "Nothing would count, so this ballot would be blank." }
+  if uncounted == 0 { return "Everything you ranked would count." }
+  "{counted.with_noun("entry", "entries")} would count, and {uncounted.with_commas()} would not."
+}
+
+// `place` is a position in the effective ranking, and `rank` is where the voter typed it.
+fn choice_sentence(contest: Contest, place: Int, rank: Int, candidates: [Candidate]) -> Text {
+  tie = if candidates.size > 1 { "a tie between " } else { "" }
+  moved = if place == rank { "" } else { ", moved up from rank {rank}" }
+  "Your {ordinal(place)} choice is {tie}{describe_all(contest, candidates)}{moved}."
+}
+
+fn choice_sentences(contest: Contest, outcomes: [Outcome]) -> List<Text> {
+  var sentences = List<Text>()
+  for index, outcome in outcomes {
+    if outcome.counted.is_empty() { continue }
+    sentences.push(choice_sentence(contest, sentences.size + 1, index + 1, outcome.counted))
+  }
+
+  sentences
+}
+
+fn explain_stop(stop: Stop) -> Text {
+  rank = stop.rank
+  stops = "and this contest stops counting at"
+  match stop.cause {
+    :rank_limit => "this contest has only {(rank - 1).with_noun("rank")}"
+    :gap => "rank {rank} is skipped, {stops} a skipped rank"
+    :two_gaps => "ranks {rank - 1} and {rank} are skipped, {stops} two skipped ranks in a row"
+    :tie => "rank {rank} is a tie, {stops} a tie"
+    :repeat => "rank {rank} repeats a candidate, {stops} a repeat"
+  }
+}
+
+fn explain(reason: Reason) -> Text {
+  match reason {
+    :stopped(stop) => explain_stop(stop)
+    :ignored_tie => "that rank is a tie, and this contest passes over ties"
+    :already_counted => "it repeats a candidate who already counts at an earlier rank"
+    :doubled => "it repeats a candidate who already counts at the same rank"
+  }
+}
+
+fn uncounted_sentence(contest: Contest, rank: Int, lost: Uncounted) -> Text {
+  who = describe(contest, lost.candidate)
+  "At rank {rank}, {who}, would not count, because {explain(lost.reason)}."
+}
+
+fn gap_sentence(rank: Int) -> Text { "Rank {rank} is skipped." }
+
+fn warnings(contest: Contest, outcomes: [Outcome]) -> List<Text> {
+  var sentences = List<Text>()
+  for index, outcome in outcomes {
+    if outcome.counted.is_empty() and outcome.uncounted.is_empty() {
+      sentences.push(gap_sentence(index + 1))
+    }
+
+    sentences.append(outcome.uncounted.map(lost => uncounted_sentence(contest, index + 1, lost)))
+  }
+
+  sentences
+}
+
+// There's no full stop, which someone might copy along with the line.
+pub fn normalized_sentence(ranking: Ballot) -> Text {
+  "Normalized line: {notation.normalized_line(ranking)}"
+}
+
+// The summary comes first, since listeners often interrupt.
+pub fn read_back(contest: Contest, ballot: Ballot) -> List<Text> {
+  spec counted = counting.count(contest.rules, ballot)
+
+  // Every mark that would not count is announced with its reason, and so is every gap.
+  claim every i in 0..ballot.size {
+    every lost in counted.outcomes[i].uncounted {
+      result.has(uncounted_sentence(contest, i + 1, lost))
+    }
+  }
+
+  claim every i in 0..ballot.size {
+    if ballot[i].size == 0 { result.has(gap_sentence(i + 1)) }
+  }
+
+  claim result.size > 0 and result[result.size - 1] == normalized_sentence(counted.ranking)
+
+  count = counting.count(contest.rules, ballot)
+  var sentences: List<Text> = [summary(count.outcomes)]
+  sentences.append(choice_sentences(contest, count.outcomes))
+  sentences.append(warnings(contest, count.outcomes))
+  sentences.push(normalized_sentence(count.ranking))
+  sentences
+}
