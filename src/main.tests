@@ -1,0 +1,74 @@
+// These tests run the real main on a simulated machine.
+import server/scenarios { CommandResult, becomes_true, run_command, start_command }
+
+const example: [u8] = embed "../examples/willow-creek.txt"
+
+fn with_tool(scene: fn()) {
+  scenarios.run(
+    main,
+    autostart: false,
+    files: [("mayor", example.utf8_lossy()), ("bad", "ties: maybe\nBob")],
+    scene,
+  )
+}
+
+test "reads back the spec's example" with scenarios {
+  stdout = """
+    This is a practice ballot for Mayor of Willow Creek.
+    Type a ranking, with a greater-than sign between your choices.
+    2 entries would count, and 2 would not.
+    Your first choice is Maria Okafor, number 1.
+    Your second choice is Ben Tran, number 2.
+    At rank 3, Lee Novak, number 3, would not count, because rank 3 is a tie, and this contest stops counting at a tie.
+    At rank 3, Dana Kim, number 4, would not count, because rank 3 is a tie, and this contest stops counting at a tie.
+    Normalized line: 1>2
+    Practice is over. No vote was cast.
+    Normalized line: 1>2
+
+    """
+  with_tool(() => {
+    expect run_command("mayor", input: "mar>2>lee=kim" + each("", "\n", "\r\n\n"))
+      == CommandResult { stdout }
+  })
+}
+
+test "answers each line before the next is typed" with scenarios {
+  with_tool(() => {
+    process = start_command("mayor")
+    process.type_text("ben>zoe\n")
+    expect becomes_true(1s, () => process.stdout().ends_with("Normalized line: 2>6\n"))
+    process.close_input()
+    expect process.wait_for_exit(1s) == 0
+  })
+}
+
+test "ending on an unclear ranking exits with 1, and doesn't give an earlier line" with scenarios {
+  with_tool(() => {
+    run = run_command("mayor", input: "1>2\ndan>2\n")
+    expect run.exit_code == 1
+    expect run.stdout.contains(
+      "At rank 1, \"dan\" fits 2 candidates: Dana Kim, number 4, and Daniel Ruiz, number 5.\n"
+    )
+    expect run.stdout.ends_with("so there is no normalized line.\n")
+  })
+}
+
+test "a missing or wrong contest file exits with 2" with scenarios {
+  with_tool(() => {
+    expect run_command("").exit_code == 2
+    expect run_command("x")
+      == CommandResult { exit_code: 2, stderr: "readback: \"x\": no such file or folder\n" }
+    run = run_command("bad")
+    expect run.exit_code == 2 and run.stdout == ""
+    expect run.stderr.starts_with("readback: in the contest file, line 2 must have a setting")
+  })
+}
+
+test "a reply that can't be written exits with 3" with scenarios {
+  with_tool(() => {
+    process = start_command("mayor")
+    process.close_output()
+    process.type_text("1\n")
+    expect process.wait_for_exit(1s) == 3
+  })
+}
