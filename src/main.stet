@@ -37,5 +37,5 @@ fn main() -> u8 {
 
   var session = Session(parsed)
   converse(edit session) catch e { return io.report(3, "readback: {e}") }
-  if session.is_unsettled { 1 } else { 0 }
+  if session.has_open_question() { 1 } else { 0 }
 }

@@ -6,13 +6,14 @@ import ./counting { Ballot }
 import ./notation { Doubt, Entries, Question }
 import ./readback
 
-pub type Session {
-  contest: Contest,
-  ballot: Ballot? = none,
-  pub readonly is_unsettled: Bool = false,  // the last ranking wasn't understood
-}
+// A ranking that's waiting for the voter to clear up one of its entries.
+data Pending { entries: Entries, question: Question }
+
+pub type Session { contest: Contest, ballot: Ballot? = none, pending: Pending? = none }
 
 pub fn Session.new(take contest: Contest) -> Session { Session { contest } }
+
+pub fn Session.has_open_question(self) -> Bool { @pending is not none }
 
 const how_to_start = "Type a ranking, with a greater-than sign between your choices."
 
@@ -31,18 +32,33 @@ fn explain_doubt(contest: Contest, typed: Str, doubt: Doubt) -> Text {
 }
 
 fn ask(contest: Contest, question: Question) -> List<Text> {
-  ["At rank {question.rank_index + 1}, {explain_doubt(contest, question.typed, question.doubt)}"]
+  [
+    "At rank {question.rank_index + 1}, {explain_doubt(contest, question.typed, question.doubt)}",
+    "Who do you mean? Type a ballot number or a name, or 0 for nobody.",
+  ]
 }
 
 fn Session.enter(edit self, entries: Entries) -> List<Text> {
   ballot = notation.resolve(@contest.candidates, entries) catch question {
-    @is_unsettled = true
+    @pending = Pending { entries, question }
     return ask(@contest, question)
   }
 
-  @is_unsettled = false
+  @pending = none
   @ballot = ballot
   readback.read_back(@contest, ballot)
+}
+
+// A lone name or number answers the open question, if there is one. Anything else is a new ranking.
+fn Session.enter_or_answer(edit self, line: Str) -> List<Text> {
+  if not line.has('>') and not line.has('=') and @pending.take() is some(pending) {
+    Pending { entries, question } = take pending
+    var answered = entries
+    answered[question.rank_index][question.position] = line
+    return @enter(answered)
+  }
+
+  @enter(notation.split(line))
 }
 
 pub fn Session.respond(edit self, input: [u8]) -> List<Text> {
@@ -50,14 +66,14 @@ pub fn Session.respond(edit self, input: [u8]) -> List<Text> {
   text = input.utf8() else return ["That line is not UTF-8 text. Nothing changed."]
   line = unicode.trim(text)
   if line.is_empty() { return [] }
-  @enter(notation.split(line))
+  @enter_or_answer(line)
 }
 
 // An earlier ranking's line is withheld after one that wasn't understood, or it would pass for
 // that.
 pub fn Session.farewell(self) -> List<Text> {
   var sentences: List<Text> = ["Practice is over. No vote was cast."]
-  if @is_unsettled {
+  if @has_open_question() {
     sentences.push("Your last ranking was not understood, so there is no normalized line.")
   } else if @ballot is some(ballot) {
     sentences.push(readback.normalized_sentence(counting.count(@contest.rules, ballot).ranking))
