@@ -24,7 +24,7 @@ fn say(sentences: [Text]) {
 fn converse(edit session: Session) {
   say(session.greeting())
   var input = io.stdin()
-  while input.read_line() is some(line) { say(session.respond(line)) }
+  while not session.is_over and input.read_line() is some(line) { say(session.respond(line)) }
   say(session.farewell())
 }
 

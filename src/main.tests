@@ -15,7 +15,8 @@ fn with_tool(scene: fn()) {
 test "reads back the spec's example" with scenarios {
   stdout = """
     This is a practice ballot for Mayor of Willow Creek.
-    Type a ranking, with a greater-than sign between your choices.
+    Type names or ballot numbers, best first, with a greater-than sign between them.
+    Type list for the candidates, help for more, or done to finish.
     2 entries would count, and 2 would not.
     Your first choice is Maria Okafor, number 1.
     Your second choice is Ben Tran, number 2.
@@ -37,8 +38,13 @@ test "answers each line before the next is typed" with scenarios {
     process = start_command("mayor")
     process.type_text("ben>zoe\n")
     expect becomes_true(1s, () => process.stdout().ends_with("Normalized line: 2>6\n"))
-    process.close_input()
+    match each("done", "quit", "") {
+      "" => process.close_input()
+      word => process.type_text("{word}\n1\n")
+    }
+
     expect process.wait_for_exit(1s) == 0
+    expect process.stdout().ends_with("No vote was cast.\nNormalized line: 2>6\n")
   })
 }
 

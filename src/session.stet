@@ -3,23 +3,27 @@ import printf
 import unicode
 import ./contest { Contest }
 import ./counting { Ballot }
+import ./guide
 import ./notation { Doubt, Entries, Question }
 import ./readback
 
 // A ranking that's waiting for the voter to clear up one of its entries.
 data Pending { entries: Entries, question: Question }
 
-pub type Session { contest: Contest, ballot: Ballot? = none, pending: Pending? = none }
+type Request = read | undo | list | rules | help | done | quit
+
+pub type Session {
+  contest: Contest,
+  history: List<Ballot> = [],  // the last one is the current ballot
+  pending: Pending? = none,
+  pub readonly is_over: Bool = false,
+}
 
 pub fn Session.new(take contest: Contest) -> Session { Session { contest } }
 
 pub fn Session.has_open_question(self) -> Bool { @pending is not none }
 
-const how_to_start = "Type a ranking, with a greater-than sign between your choices."
-
-pub fn Session.greeting(self) -> List<Text> {
-  ["This is a practice ballot for {@contest.title}.", how_to_start]
-}
+pub fn Session.greeting(self) -> List<Text> { guide.greeting(@contest) }
 
 fn explain_doubt(contest: Contest, typed: Str, doubt: Doubt) -> Text {
   quoted = "\"{printf.replace_control_chars(typed)}\""
@@ -34,19 +38,51 @@ fn explain_doubt(contest: Contest, typed: Str, doubt: Doubt) -> Text {
 fn ask(contest: Contest, question: Question) -> List<Text> {
   [
     "At rank {question.rank_index + 1}, {explain_doubt(contest, question.typed, question.doubt)}",
-    "Who do you mean? Type a ballot number or a name, or 0 for nobody.",
+    "Who do you mean? Type a ballot number or a name, 0 for nobody, or undo to cancel.",
   ]
+}
+
+fn Session.status(self) -> List<Text> {
+  if @pending is some(pending) { return ask(@contest, pending.question) }
+  ballot = @history.last() else return ["You have no ranking yet.", guide.how_to_rank]
+  readback.read_back(@contest, ballot)
+}
+
+// A step that changes nothing isn't kept, so that undo always takes something back.
+fn Session.adopt(edit self, take ballot: Ballot) -> List<Text> {
+  @pending = none
+  if not (@history.last() is some(current) and current == ballot) { @history.push(ballot) }
+  @status()
+}
+
+fn Session.undo(edit self) -> List<Text> {
+  if @pending.take() is none and @history.pop() is none { return ["There is nothing to undo."] }
+  var sentences: List<Text> = ["Undone."]
+  sentences.append(@status())
+  sentences
+}
+
+fn Session.serve(edit self, request: Request) -> List<Text> {
+  match request {
+    :read => @status()
+    :undo => @undo()
+    :list => guide.candidates(@contest)
+    :rules => guide.rules(@contest.rules)
+    :help => guide.help
+    :done | :quit => {
+      @is_over = true
+      []
+    }
+  }
 }
 
 fn Session.enter(edit self, entries: Entries) -> List<Text> {
   ballot = notation.resolve(@contest.candidates, entries) catch question {
     @pending = Pending { entries, question }
-    return ask(@contest, question)
+    return @status()
   }
 
-  @pending = none
-  @ballot = ballot
-  readback.read_back(@contest, ballot)
+  @adopt(ballot)
 }
 
 // A lone name or number answers the open question, if there is one. Anything else is a new ranking.
@@ -66,6 +102,7 @@ pub fn Session.respond(edit self, input: [u8]) -> List<Text> {
   text = input.utf8() else return ["That line is not UTF-8 text. Nothing changed."]
   line = unicode.trim(text)
   if line.is_empty() { return [] }
+  if Request.from_name(line.lower_ascii()) is some(request) { return @serve(request) }
   @enter_or_answer(line)
 }
 
@@ -75,7 +112,7 @@ pub fn Session.farewell(self) -> List<Text> {
   var sentences: List<Text> = ["Practice is over. No vote was cast."]
   if @has_open_question() {
     sentences.push("Your last ranking was not understood, so there is no normalized line.")
-  } else if @ballot is some(ballot) {
+  } else if @history.last() is some(ballot) {
     sentences.push(readback.normalized_sentence(counting.count(@contest.rules, ballot).ranking))
   }
 

@@ -9,7 +9,7 @@ fn reply(lines: [Str]) -> List<Text> {
 
 fn last_sentence(lines: [Str]) -> Text { reply(lines).last() else panic("there was no reply") }
 
-const who = "Who do you mean? Type a ballot number or a name, or 0 for nobody."
+const who = "Who do you mean? Type a ballot number or a name, 0 for nobody, or undo to cancel."
 
 test "an unclear entry gets a question and no readback" {
   expect reply(["mar>dan"])
@@ -32,6 +32,22 @@ test "questions come one at a time, until all is clear" {
 test "a whole new ranking drops the question" {
   expect last_sentence(["mar>dan", "2>3"]) == "Normalized line: 2>3"
   expect last_sentence(["mar>dan", "2>3", "4"]) == "Normalized line: 4"
+}
+
+test "read repeats the readback, or the open question" {
+  line = each("1>2", "1>dan")
+  expect reply([line, "list", "rules", "help", "", "READ"]) == reply([line])
+  expect reply(["read"])[0] == "You have no ranking yet."
+}
+
+test "undo goes back one change at a time" {
+  expect reply(["1>2", "3", "3", "undo"]) == ["Undone."] + reply(["1>2"])
+  expect reply(["1>2", "3", "undo", "undo"])[1] == "You have no ranking yet."
+  expect reply(["1>2", "undo", "undo"]) == ["There is nothing to undo."]
+}
+
+test "undo cancels a question, and keeps the ranking from before it" {
+  expect last_sentence(["1>2", "dan>dan", "4", "undo"]) == "Normalized line: 1>2"
 }
 
 test "typed control codes aren't sent back to the terminal" {

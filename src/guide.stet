@@ -1,0 +1,54 @@
+// What a voter can ask to hear: the candidates, the contest's rules and what to type.
+import ./contest { Contest }
+import ./counting { GapRule, RepeatRule, Rules, TieRule }
+
+pub const how_to_rank =
+  "Type names or ballot numbers, best first, with a greater-than sign between them."
+
+pub fn greeting(contest: Contest) -> List<Text> {
+  [
+    "This is a practice ballot for {contest.title}.",
+    how_to_rank,
+    "Type list for the candidates, help for more, or done to finish.",
+  ]
+}
+
+pub fn candidates(contest: Contest) -> List<Text> {
+  var sentences: List<Text> = ["This contest has {contest.candidates.size.with_noun("candidate")}."]
+  for index, name in contest.candidates { sentences.push("Number {index + 1} is {name.text}.") }
+  sentences
+}
+
+table tie_rule(rule: TieRule) -> Str {
+  :allow  => "Ties are allowed, and the tied candidates share a choice."
+  :ignore => "A tie is passed over. Nobody in it counts at that rank, but later ranks still count."
+  :stop   => "Counting stops at a tie. Nobody in it or after it counts."
+}
+
+table gap_rule(rule: GapRule) -> Str {
+  :ignore      => "A skipped rank is passed over, and later choices move up."
+  :stop        => "Counting stops at a skipped rank. Nobody after it counts."
+  :stop_at_two => "One skipped rank is passed over, but counting stops at two in a row."
+}
+
+table repeat_rule(rule: RepeatRule) -> Str {
+  :ignore => "A candidate counts only once. A repeat is passed over, and later ranks still count."
+  :stop   => "Counting stops at a rank that repeats a candidate. Nobody in it or after it counts."
+}
+
+pub fn rules(rules: Rules) -> List<Text> {
+  limit = match rules.rank_limit {
+    some(ranks) => "You may use up to {ranks.with_noun("rank")}."
+    none => "You may use as many ranks as you like."
+  }
+
+  [limit, tie_rule(rules.ties), gap_rule(rules.gaps), repeat_rule(rules.repeats)]
+}
+
+pub const help: List<Text> = [
+  how_to_rank,
+  "The start of a first or last name is enough.",
+  "An equals sign ties two candidates, and 0 skips a rank.",
+  "Type read to hear your ranking again, or undo to take back your last change.",
+  "Type list for the candidates, rules for this contest's rules, or done to finish.",
+]
