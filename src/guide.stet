@@ -1,5 +1,6 @@
 // What a voter can ask to hear: the candidates, the contest's rules and what to type.
 import ./contest { Contest }
+import ./corrections { Verb }
 import ./counting { GapRule, RepeatRule, Rules, TieRule }
 
 pub const how_to_rank =
@@ -45,10 +46,15 @@ pub fn rules(rules: Rules) -> List<Text> {
   [limit, tie_rule(rules.ties), gap_rule(rules.gaps), repeat_rule(rules.repeats)]
 }
 
-pub const help: List<Text> = [
-  how_to_rank,
-  "The start of a first or last name is enough.",
-  "An equals sign ties two candidates, and 0 skips a rank.",
-  "Type read to hear your ranking again, or undo to take back your last change.",
-  "Type list for the candidates, rules for this contest's rules, or done to finish.",
-]
+pub fn help() -> List<Text> {
+  var sentences: List<Text> = [
+    how_to_rank,
+    "The start of a first or last name is enough.",
+    "An equals sign ties two candidates, and 0 skips a rank.",
+  ]
+
+  for verb in Verb.all { sentences.push(verb.usage) }
+  sentences.push("Type read to hear your ranking again, or undo to take back your last change.")
+  sentences.push("Type list for the candidates, rules for this contest's rules, or done to finish.")
+  sentences
+}

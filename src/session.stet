@@ -2,7 +2,9 @@
 import printf
 import unicode
 import ./contest { Contest }
+import ./corrections { Misuse, Verb }
 import ./counting { Ballot }
+import ./editing { Refusal }
 import ./guide
 import ./notation { Doubt, Entries, Question }
 import ./readback
@@ -42,6 +44,15 @@ fn ask(contest: Contest, question: Question) -> List<Text> {
   ]
 }
 
+fn explain_refusal(contest: Contest, refusal: Refusal) -> Text {
+  match refusal {
+    :not_ranked(candidate) => "{readback.describe(contest, candidate)}, is not in your ranking."
+    :no_such_rank(0) => "Your ranking has no ranks yet."
+    :no_such_rank(1) => "For that change, the rank must be 1."
+    :no_such_rank(last) => "For that change, the rank must be from 1 to {last}."
+  }
+}
+
 fn Session.status(self) -> List<Text> {
   if @pending is some(pending) { return ask(@contest, pending.question) }
   ballot = @history.last() else return ["You have no ranking yet.", guide.how_to_rank]
@@ -68,7 +79,7 @@ fn Session.serve(edit self, request: Request) -> List<Text> {
     :undo => @undo()
     :list => guide.candidates(@contest)
     :rules => guide.rules(@contest.rules)
-    :help => guide.help
+    :help => guide.help()
     :done | :quit => {
       @is_over = true
       []
@@ -80,6 +91,29 @@ fn Session.enter(edit self, entries: Entries) -> List<Text> {
   ballot = notation.resolve(@contest.candidates, entries) catch question {
     @pending = Pending { entries, question }
     return @status()
+  }
+
+  @adopt(ballot)
+}
+
+fn Session.correct(edit self, verb: Verb, words: [Text]) -> List<Text> {
+  // The voter might mean either the unfinished ranking or the one before it.
+  if @pending is some(pending) {
+    var sentences: List<Text> = ["Nothing changed. There is a question to answer first."]
+    sentences.append(ask(@contest, pending.question))
+    return sentences
+  }
+
+  current = @history.last() else []
+  ballot = editing.corrected(current, corrections.parse(@contest.candidates, verb, words)) catch e {
+    return [
+      "Nothing changed.",
+      match e {
+        Misuse(_) => "{verb.usage}"
+        Question(question) => explain_doubt(@contest, question.typed, question.doubt)
+        Refusal(refusal) => explain_refusal(@contest, refusal)
+      },
+    ]
   }
 
   @adopt(ballot)
@@ -103,6 +137,7 @@ pub fn Session.respond(edit self, input: [u8]) -> List<Text> {
   line = unicode.trim(text)
   if line.is_empty() { return [] }
   if Request.from_name(line.lower_ascii()) is some(request) { return @serve(request) }
+  if corrections.split_verb(line) is some((verb, words)) { return @correct(verb, words) }
   @enter_or_answer(line)
 }
 

@@ -1,3 +1,4 @@
+import ./counting { Rules }
 import ./samples { mayor }
 
 // Types each line, and returns the reply to the last one.
@@ -48,6 +49,74 @@ test "undo goes back one change at a time" {
 
 test "undo cancels a question, and keeps the ranking from before it" {
   expect last_sentence(["1>2", "dan>dan", "4", "undo"]) == "Normalized line: 1>2"
+}
+
+test "a correction is read back like a ranking, and can be undone" {
+  expect reply(["1>>2>3", "swap mar and lee"]) == reply(["3>>2>1"])
+  expect reply(["add lee", "add ben"]) == reply(["3>2"])
+  expect last_sentence(["1>2>3", "remove ben", "undo"]) == "Normalized line: 1>2>3"
+}
+
+test "a refused correction says why" {
+  expect reply(["1>4", "remove dan"]) == [
+    "Nothing changed.",
+    "\"dan\" fits 2 candidates: Dana Kim, number 4, and Daniel Ruiz, number 5.",
+  ]
+  expect last_sentence(["1", "remove ben"]) == "Ben Tran, number 2, is not in your ranking."
+  expect last_sentence(["1>2", "remove rank 3"]) == "For that change, the rank must be from 1 to 2."
+  expect last_sentence(["remove rank 1"]) == "Your ranking has no ranks yet."
+  expect last_sentence(["1>2", "swap 1 2"]) == Verb.swap.usage
+}
+
+test "a correction waits for the open question" {
+  expect reply(["1>2", "dan>1", "remove 1"])[0]
+    == "Nothing changed. There is a question to answer first."
+  expect last_sentence(["1>2", "dan>1", "remove 1", "5"]) == "Normalized line: 5>1"
+}
+
+const openings: List<Text> = [
+  "", "1>2>3", "mar>>", "dan=", "add ", "remove ", "remove rank ", "put lee at rank ",
+  "swap 1 and ", "change 2 to ", "change rank 1 to ", "undo",
+]
+
+const endings: List<Text> = [
+  "",
+  "0",
+  "1",
+  "2",
+  "9",
+  "lee",
+  "dan",
+  "1=1",
+  "kim=ben",
+  ">",
+  "é\u{7}",
+  "\u{202e}",
+]
+
+type Pick = Int where 0 <= it < 12
+
+test "any conversation is plain text, and a refusal changes nothing" (
+  rules: Rules,
+  lines: List<(Pick, Pick)>,
+) {
+  var session = Session(mayor(rules))
+  for (opening, ending) in lines {
+    before = (copy session.history, copy session.pending)
+    sentences = session.respond(openings[opening] + endings[ending])
+    expect sentences.all(sentence => sentence.char_list().all(c => not c.is_unsafe_to_print()))
+    if sentences.any(sentence => sentence.starts_with("Nothing changed.")) {
+      expect (session.history, session.pending) == before
+    }
+
+    // The normalized line is a fixed point, in a new session too.
+    if sentences.last() is some(last) and last.strip_prefix("Normalized line: ") is some(line) {
+      var fresh = Session(mayor(rules))
+      again = fresh.respond(line)
+      expect again[again.size - 1] == last
+        and not again.any(sentence => sentence.contains("would not"))
+    }
+  }
 }
 
 test "typed control codes aren't sent back to the terminal" {
