@@ -7,11 +7,11 @@ import ./names { Name }
 import ./notation { Question }
 
 pub table Verb | usage: Str {
-  add          | "To add a last choice, type add, then a name."
-  remove       | "To remove, type remove, then a name. Or type remove rank, then its number."
-  put          | "To move or insert, type put, a name, at rank, then its number."
-  swap         | "To swap, type swap, a name, and, then another name."
-  change       | "To replace, type change, a name, to, then another name. Or begin with change rank and its number."
+  add          | "To add a last choice, type a line like: add 3."
+  remove       | "To remove a candidate, type a line like: remove 3. For a whole rank: remove rank 2."
+  put          | "To move or insert a candidate, type a line like: put 3 at rank 1."
+  swap         | "To swap two candidates, type a line like: swap 3 and 1."
+  change       | "To replace a candidate, type a line like: change 3 to 1. For a whole rank: change rank 2 to 1."
 }
 
 // The words don't have the verb's form.

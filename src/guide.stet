@@ -51,6 +51,7 @@ pub fn help() -> List<Text> {
     how_to_rank,
     "The start of a first or last name is enough.",
     "An equals sign ties two candidates, and 0 skips a rank.",
+    "You can correct a ranking without retyping it. Names work in place of ballot numbers.",
   ]
 
   for verb in Verb.all { sentences.push(verb.usage) }

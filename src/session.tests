@@ -19,6 +19,17 @@ test "an unclear entry gets a question and no readback" {
   expect reply(["1>>xy"]) == ["At rank 3, \"xy\" does not start any candidate's name.", who]
 }
 
+test "a ranking with the wrong separator gets a hint" {
+  expect reply([each("1 2 3", "mar,lee")])[0].ends_with("need a greater-than sign between them.")
+}
+
+test "the examples in the help are understood" {
+  usage = each(Verb.all).usage
+  for part in usage.split(':').list()[1..] {
+    expect last_sentence(["1>2>3", part.cut('.').0]).starts_with("Normalized line: ")
+  }
+}
+
 test "an answer takes the place of just that entry" {
   expect last_sentence(["mar>dan=ben>lee", each("5", "dani", "ruiz")]) == "Normalized line: 1>2=5>3"
   expect reply(["mar>dan>lee", "0"]) == reply(["mar>>lee"])
