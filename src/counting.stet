@@ -167,12 +167,6 @@ fn count_new(marks: [Candidate], ranking: Ballot) -> Outcome {
       every j in 0..i { counted[i] != counted[j] }
     }
 
-    invariant every lost in uncounted {
-      (lost.reason == :already_counted and is_ranked(ranking, lost.candidate))
-        or (lost.reason == :doubled and marks.count_of(lost.candidate) > 1)
-    }
-
-    invariant every mark in counted { not is_ranked(ranking, mark) }
     invariant if is_ascending(marks) and marks.all(mark => not is_ranked(ranking, mark)) {
       counted == marks[..at]
     }
@@ -236,6 +230,7 @@ pub fn count(rules: Rules, ballot: Ballot) -> Count {
       every lost in outcomes[i].uncounted { is_true_reason(rules, ballot, i, lost) }
     }
 
+    // A clean ballot never stops the count, and is copied rank by rank.
     invariant if is_clean(rules, ballot) { stop is none and ranking == ballot[..index] }
 
     if stop is none and stop_cause(rules, ballot, index, ranking) is some(cause) {

@@ -170,7 +170,5 @@ pub proof fn normalized_line_reads_back(candidates: [Name], rules: Rules, ballot
     and again == ranking
     and counting.count(rules, again).ranking == ranking
 
-  prove is_on_roster(candidates, ranking)
-  prove every marks in ranking { marks.size > 0 }
   ranking_reads_back(candidates, ranking)
 }

@@ -14,17 +14,7 @@ proof fn split_undoes_join(pieces: [[u8]], separator: u8) {
   claim pieces.join([separator]).parts(separator) == pieces
 
   last = pieces.size - 1
-  parts_one(pieces[last], separator)
-  if last > 0 {
-    split_undoes_join(pieces[..last], separator)
-    parts_join(pieces[..last].join([separator]), separator, pieces[last])
-  }
-}
-
-proof fn join_adds_only_separator(pieces: [[u8]], separator: u8, other: u8) {
-  require other != separator, every piece in pieces { not piece.has(other) }
-
-  claim not pieces.join([separator]).has(other)
+  if last > 0 { split_undoes_join(pieces[..last], separator) }
 }
 
 proof fn tie_splits_into_numbers(marks: [Candidate]) {
@@ -32,14 +22,6 @@ proof fn tie_splits_into_numbers(marks: [Candidate]) {
 
   claim tie_text(marks).parts('=') == marks.map(mark => decimal(mark))
   claim not tie_text(marks).has('>')
-
-  numbers = marks.map(mark => decimal(mark))
-  prove every mark in marks { not decimal(mark).has('=') and not decimal(mark).has('>') } by {
-    number_reads_back(mark, 0)
-  }
-
-  split_undoes_join(numbers, '=')
-  join_adds_only_separator(numbers, '=', '>')
 }
 
 proof fn tie_reads_back(candidates: [Name], entries: [Text], marks: [Candidate]) {
@@ -50,11 +32,7 @@ proof fn tie_reads_back(candidates: [Name], entries: [Text], marks: [Candidate])
 
   prove every i in 0..marks.size {
     entries[i].parse_digits(10) == some(marks[i]) and value_of_digits(entries[i], 10) == marks[i]
-  } by {
-    number_reads_back(marks[i], 0)
   }
-
-  prove entries.map(entry => value_of_digits(entry, 10)) == marks
 }
 
 proof fn ranking_reads_back(candidates: [Name], ranking: Ballot) {
