@@ -9,6 +9,8 @@
   two marks in that rank. The repeat rule sees the rank only if ties are allowed.
 - **Is a candidate a repeat if the earlier mark didn't count?** No. Where ties are ignored,
   `mar=lee>mar` counts for Maria.
+- **Does rule 3 cover a line typed while a question is open?** A lone number then answers the
+  question, even if it's also a normalized line such as `5`. After `undo`, it's a ranking again.
 
 ## Rules that must always hold
 1. A name fragment that fits two candidates is never guessed.
@@ -19,3 +21,22 @@
 5. A correction changes only what I asked for, and one that isn't understood changes nothing.
 6. Everything is said in plain lines of text that a screen reader can speak, with no grid, color or
    control codes.
+
+## Other rules that a user would notice
+- A whole name gets no preference: `lee` is asked about if there's both a Lee and a Leena.
+- A fragment is asked about even if all but one of its candidates are already ranked.
+- A fragment of several words has to start words of the name in the same order. Apostrophes are
+  dropped, and other punctuation separates words.
+- An entry that's all digits is a ballot number, and never part of a name.
+- One candidate twice at the same rank counts once, and never stops the count. The extra is announced.
+- Empty ranks before the first mark are skipped ranks. Those after the last mark are dropped.
+- A skipped rank uses up one of the contest's ranks. A tie uses one, however many are in it.
+- A rank whose tie or repeat was passed over isn't a skipped rank.
+- Everything after a stop is given that stop as its reason.
+- Command words win over names: `read` alone is the command, and `read>` ranks a candidate Reade.
+- Corrections apply to the ranking as typed, including what wouldn't count.
+- `remove`, `put`, `swap` and `change` with a name affect every mark for that candidate. A rank that
+  `remove` or `put` empties is closed up. `put` gives the rank that the candidate has afterward.
+- A correction with an unclear name is refused, and isn't asked about. So is one that's typed while a
+  question is open, or that has its `to`, `at` or `and` twice.
+- A blank line gets no reply, and a line that isn't UTF-8 is refused.
