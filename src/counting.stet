@@ -42,6 +42,10 @@ pub spec fn accounts_for(outcome: Outcome, marks: [Candidate]) -> Bool {
     )
     and outcome.counted.all(candidate => marks.has(candidate))
     and outcome.uncounted.all(lost => marks.has(lost.candidate))
+    and every mark: Candidate {
+      outcome.counted.count_of(mark) + outcome.uncounted.count(lost => lost.candidate == mark)
+        == marks.count_of(mark)
+    }
 }
 
 spec fn is_ascending(marks: [Candidate]) -> Bool {
@@ -71,14 +75,77 @@ spec fn has_two_candidates(marks: [Candidate]) -> Bool {
   }
 }
 
-spec fn repeats_earlier(ballot: [List<Candidate>], index: Int, mark: Candidate) -> Bool {
-  any earlier in 0..ballot.size { earlier < index and ballot[earlier].has(mark) }
+// The next few functions say what the rules mean, from the ballot alone. They share no code with
+// `count`, which is proved to follow them.
+spec fn is_passed_over(rules: Rules, marks: [Candidate]) -> Bool {
+  rules.ties == :ignore and has_two_candidates(marks)
 }
 
+// A mark in a tie that was passed over doesn't make a later one a repeat.
+spec fn is_repeat(rules: Rules, ballot: [List<Candidate>], index: Int, mark: Candidate) -> Bool {
+  any earlier in 0..ballot.size {
+    earlier < index and ballot[earlier].has(mark) and not is_passed_over(rules, ballot[earlier])
+  }
+}
+
+// Why the rules don't let counting go through the rank at this index, if they don't.
+spec fn required_stop(rules: Rules, ballot: [List<Candidate>], index: Int) -> StopCause? {
+  if not (0 <= index < ballot.size) { return none }
+
+  marks = ballot[index]
+  if rules.rank_limit is some(limit) and index + 1 > limit { return :rank_limit }
+  if rules.gaps == :stop and marks.size == 0 { return :gap }
+  if rules.gaps == :stop_at_two and index > 0 and ballot[index - 1].size == 0 and marks.size == 0 {
+    return :two_gaps
+  }
+
+  if rules.ties == :stop and has_two_candidates(marks) { return :tie }
+  if rules.repeats == :stop
+      and not is_passed_over(rules, marks)
+      and any mark in marks { is_repeat(rules, ballot, index, mark) } {
+    return :repeat
+  }
+
+  none
+}
+
+// Nothing stops the count in the ballot's first `ranks` ranks.
+spec fn gets_through(rules: Rules, ballot: [List<Candidate>], ranks: Int) -> Bool {
+  every index in 0..ranks { required_stop(rules, ballot, index) is none }
+}
+
+spec fn is_first_stop(rules: Rules, ballot: [List<Candidate>], stop: Stop) -> Bool {
+  gets_through(rules, ballot, stop.rank - 1)
+    and required_stop(rules, ballot, stop.rank - 1) == some(stop.cause)
+}
+
+pub spec fn must_count(
+  rules: Rules,
+  ballot: [List<Candidate>],
+  index: Int,
+  mark: Candidate,
+) -> Bool {
+  0 <= index < ballot.size
+    and ballot[index].has(mark)
+    and gets_through(rules, ballot, index + 1)
+    and not is_passed_over(rules, ballot[index])
+    and not is_repeat(rules, ballot, index, mark)
+}
+
+spec fn counts_earlier(
+  rules: Rules,
+  ballot: [List<Candidate>],
+  index: Int,
+  mark: Candidate,
+) -> Bool {
+  any earlier in 0..ballot.size { earlier < index and must_count(rules, ballot, earlier, mark) }
+}
+
+// All that the voter hears about a stop is true.
 spec fn is_true_stop(rules: Rules, ballot: [List<Candidate>], stop: Stop) -> Bool {
   index = stop.rank - 1
   0 <= index < ballot.size and match stop.cause {
-    :rank_limit => rules.rank_limit is some(limit) and stop.rank > limit
+    :rank_limit => rules.rank_limit is some(limit) and stop.rank == limit + 1
     :gap => rules.gaps == :stop and ballot[index].size == 0
     :two_gaps => rules.gaps == :stop_at_two
       and index > 0
@@ -86,28 +153,92 @@ spec fn is_true_stop(rules: Rules, ballot: [List<Candidate>], stop: Stop) -> Boo
       and ballot[index].size == 0
     :tie => rules.ties == :stop and has_two_candidates(ballot[index])
     :repeat => rules.repeats == :stop
-      and any mark in ballot[index] { repeats_earlier(ballot, index, mark) }
+      and any mark in ballot[index] { counts_earlier(rules, ballot, index, mark) }
   }
 }
 
-// The reason that's given for a mark at this index is true of the ballot and of the contest's
-// rules.
+// All that the voter hears about a mark at this index is true. From the first stop on, that stop is
+// the only reason that's given.
 pub spec fn is_true_reason(
   rules: Rules,
   ballot: [List<Candidate>],
   index: Int,
   lost: Uncounted,
 ) -> Bool {
+  is_reached = gets_through(rules, ballot, index + 1)
   0 <= index < ballot.size and match lost.reason {
-    :stopped(stop) => stop.rank <= index + 1 and is_true_stop(rules, ballot, stop)
-    :ignored_tie => rules.ties == :ignore and has_two_candidates(ballot[index])
-    :already_counted => repeats_earlier(ballot, index, lost.candidate)
+    :stopped(stop) => stop.rank <= index + 1
+      and is_first_stop(rules, ballot, stop)
+      and is_true_stop(rules, ballot, stop)
+    :ignored_tie => is_reached and is_passed_over(rules, ballot[index])
+    :already_counted => is_reached
+      and not is_passed_over(rules, ballot[index])
+      and counts_earlier(rules, ballot, index, lost.candidate)
     :doubled => ballot[index].count_of(lost.candidate) > 1
+      and must_count(rules, ballot, index, lost.candidate)
   }
 }
 
+// The outcome at this index is the one that the rules call for.
+pub spec fn follows_rules(
+  rules: Rules,
+  ballot: [List<Candidate>],
+  index: Int,
+  outcome: Outcome,
+) -> Bool {
+  (every mark: Candidate {
+    outcome.counted.has(mark) == must_count(rules, ballot, index, mark)
+  }) and every lost in outcome.uncounted { is_true_reason(rules, ballot, index, lost) }
+}
+
+// `ranking` has just the candidates who count in the ballot's first `ranks` ranks.
+spec fn has_those_counted(
+  rules: Rules,
+  ballot: [List<Candidate>],
+  ranks: Int,
+  ranking: [List<Candidate>],
+) -> Bool {
+  every mark: Candidate {
+    (any choice in ranking { choice.has(mark) }) == counts_earlier(rules, ballot, ranks, mark)
+  }
+}
+
+// Until counting stops, a repeat is a mark for someone who already counts.
+proof fn repeat_counts_earlier(
+  rules: Rules,
+  ballot: [List<Candidate>],
+  index: Int,
+  mark: Candidate,
+) {
+  require 0 <= index <= ballot.size, gets_through(rules, ballot, index)
+  decreases index
+
+  claim is_repeat(rules, ballot, index, mark) == counts_earlier(rules, ballot, index, mark)
+
+  if index > 0 {
+    repeat_counts_earlier(rules, ballot, index - 1, mark)
+    prove counts_earlier(rules, ballot, index, mark)
+      == (counts_earlier(rules, ballot, index - 1, mark)
+        or must_count(rules, ballot, index - 1, mark))
+  }
+}
+
+proof fn stays_clean(rules: Rules, ranking: [List<Candidate>], choice: List<Candidate>) {
+  require is_clean(rules, ranking), ranking.size < (rules.rank_limit else ranking.size + 1)
+  require is_ascending(choice), choice.size == 1 or (choice.size > 1 and rules.ties == :allow)
+  require every earlier in ranking {
+    every mark in choice { not earlier.has(mark) }
+  }
+
+  claim is_clean(rules, ranking + [choice])
+}
+
 // Naming one candidate twice isn't a tie, as it would fill just one oval.
-fn is_tie(marks: [Candidate]) -> Bool { marks.any(mark => mark != marks[0]) }
+fn is_tie(marks: [Candidate]) -> Bool {
+  claim result == has_two_candidates(marks)
+
+  marks.any(mark => mark != marks[0])
+}
 
 pub fn is_ranked(ballot: Ballot, candidate: Candidate) -> Bool {
   ballot.any(marks => marks.has(candidate))
@@ -116,6 +247,11 @@ pub fn is_ranked(ballot: Ballot, candidate: Candidate) -> Bool {
 // Says why counting stops at this rank, if it does. `ranking` is what has counted before it.
 fn stop_cause(rules: Rules, ballot: Ballot, index: Size, ranking: Ballot) -> StopCause? {
   require index < ballot.size
+  proved require every mark: Candidate {
+    is_ranked(ranking, mark) == is_repeat(rules, ballot, index, mark)
+  }
+
+  claim result == required_stop(rules, ballot, index)
 
   marks = ballot[index]
   if rules.rank_limit is some(limit) and index >= limit { return :rank_limit }
@@ -152,10 +288,15 @@ fn count_new(marks: [Candidate], ranking: Ballot) -> Outcome {
   claim is_ascending(result.counted)
   claim every lost in result.uncounted {
     (lost.reason == :already_counted and is_ranked(ranking, lost.candidate))
-      or (lost.reason == :doubled and marks.count_of(lost.candidate) > 1)
+      or (lost.reason == :doubled
+        and marks.count_of(lost.candidate) > 1
+        and not is_ranked(ranking, lost.candidate))
   }
 
-  claim every candidate in result.counted { not is_ranked(ranking, candidate) }
+  claim every mark: Candidate {
+    result.counted.has(mark) == (marks.has(mark) and not is_ranked(ranking, mark))
+  }
+
   claim if is_ascending(marks) and marks.all(mark => not is_ranked(ranking, mark)) {
     result.counted == marks
   }
@@ -197,8 +338,14 @@ pub fn count(rules: Rules, ballot: Ballot) -> Count {
   claim result.outcomes.size == ballot.size
   claim every i in 0..ballot.size { accounts_for(result.outcomes[i], ballot[i]) }
 
+  // Just the marks that the rules call for count, and each of the others has a true reason.
+  claim every i in 0..ballot.size { follows_rules(rules, ballot, i, result.outcomes[i]) }
+
+  // Nothing counts at a rank where the rules say to stop, or after it.
   claim every i in 0..ballot.size {
-    every lost in result.outcomes[i].uncounted { is_true_reason(rules, ballot, i, lost) }
+    if required_stop(rules, ballot, i) is not none {
+      every later in i..ballot.size { result.outcomes[later].counted.size == 0 }
+    }
   }
 
   // The effective ranking is just what was counted, in the voter's order.
@@ -218,27 +365,49 @@ pub fn count(rules: Rules, ballot: Ballot) -> Count {
     invariant every i in 0..index { accounts_for(outcomes[i], ballot[i]) }
     invariant ranking == outcomes.map(done => done.counted).filter(counted => counted.size > 0)
     invariant is_clean(rules, ranking)
-    invariant every choice in ranking {
-      every mark in choice { repeats_earlier(ballot, index, mark) }
+    invariant has_those_counted(rules, ballot, index, ranking)
+    invariant match stop {
+      some(reached) => reached.rank <= index
+        and is_first_stop(rules, ballot, reached)
+        and is_true_stop(rules, ballot, reached)
+      none => gets_through(rules, ballot, index)
     }
 
-    invariant if stop is some(reached) {
-      reached.rank <= index and is_true_stop(rules, ballot, reached)
-    }
-
-    invariant every i in 0..index {
-      every lost in outcomes[i].uncounted { is_true_reason(rules, ballot, i, lost) }
-    }
+    invariant every i in 0..index { follows_rules(rules, ballot, i, outcomes[i]) }
 
     // A clean ballot never stops the count, and is copied rank by rank.
     invariant if is_clean(rules, ballot) { stop is none and ranking == ballot[..index] }
+
+    prove if stop is none {
+      every mark: Candidate {
+        is_repeat(rules, ballot, index, mark) == counts_earlier(rules, ballot, index, mark)
+      }
+    } by {
+      prove every mark: Candidate {
+        is_repeat(rules, ballot, index, mark) == counts_earlier(rules, ballot, index, mark)
+      } by {
+        repeat_counts_earlier(rules, ballot, index, mark)
+      }
+    }
 
     if stop is none and stop_cause(rules, ballot, index, ranking) is some(cause) {
       stop = Stop { rank: index + 1, cause }
     }
 
     outcome = count_rank(rules, marks, ranking, stop)
-    if not outcome.counted.is_empty() { ranking.push(outcome.counted) }
+    prove follows_rules(rules, ballot, index, outcome)
+    if not outcome.counted.is_empty() {
+      prove if outcome.counted.size > 1 {
+        outcome.counted[0] < outcome.counted[1]
+          and marks.has(outcome.counted[0])
+          and marks.has(outcome.counted[1])
+          and has_two_candidates(marks)
+      }
+
+      proof stays_clean(rules, ranking, outcome.counted)
+      ranking.push(outcome.counted)
+    }
+
     outcomes.push(outcome)
   }
 

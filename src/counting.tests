@@ -48,24 +48,61 @@ test "a skipped rank uses up one of the contest's ranks" {
   expect reasons(Rules { ..lenient, rank_limit: 2 }, [[1], [], [2]]) == [stopped(3, :rank_limit)]
 }
 
+test "the first stop is the reason for all that follows it" {
+  strict = Rules { ties: :stop, gaps: :stop, repeats: :stop, rank_limit: 3 }
+  expect reasons(strict, [[1], [], [2, 3], [1]]) == List.filled(3, stopped(2, :gap))
+  expect reasons(strict, [[1], [1, 2]]) == List.filled(2, stopped(2, :tie))
+  expect reasons(strict, [[1], [2], [3], [1, 4], [5]]) == List.filled(3, stopped(4, :rank_limit))
+}
+
+test "a doubled mark for someone who counted earlier isn't said to count at its own rank" {
+  expect reasons(lenient, [[1], [1, 1]]) == [:already_counted, :already_counted]
+}
+
 // A plain model, written from the rules' descriptions. It treats a rank as a row of ovals.
-fn model_ranking(rules: Rules, ballot: Ballot) -> Ballot {
-  var choices: Ballot = [], seen = Set<Int>(), gaps_in_a_row = 0
-  for marks in ballot.first_items(rules.rank_limit else ballot.size) {
+fn model_count(rules: Rules, ballot: Ballot) -> Count {
+  var outcomes = List<Outcome>(), choices: Ballot = []
+  var seen = Set<Int>(), gaps_in_a_row = 0, stop: Reason? = none
+  for index, marks in ballot {
     ovals = Set.of(marks).keys().sorted()
     gaps_in_a_row = if ovals.is_empty() { gaps_in_a_row + 1 } else { 0 }
-    if rules.gaps == :stop and gaps_in_a_row == 1 { break }
-    if rules.gaps == :stop_at_two and gaps_in_a_row == 2 { break }
-    if ovals.size > 1 and rules.ties == :stop { break }
-    if ovals.size > 1 and rules.ties == :ignore { continue }
+    is_ignored = ovals.size > 1 and rules.ties == :ignore
+    checks: List<(StopCause, Bool)> = [
+      (:rank_limit, rules.rank_limit is some(limit) and index == limit),
+      (:gap, rules.gaps == :stop and gaps_in_a_row == 1),
+      (:two_gaps, rules.gaps == :stop_at_two and gaps_in_a_row == 2),
+      (:tie, rules.ties == :stop and ovals.size > 1),
+      (:repeat, rules.repeats == :stop and not is_ignored and ovals.any(oval => seen.has(oval))),
+    ]
 
-    fresh = ovals.filter(oval => not seen.has(oval))
-    if fresh.size < ovals.size and rules.repeats == :stop { break }
-    for oval in fresh { seen.add(oval) }
-    if fresh.size > 0 { choices.push(fresh) }
+    for (cause, applies) in checks {
+      if applies and stop is none { stop = stopped(index + 1, cause) }
+    }
+
+    var uncounted = List<Uncounted>()
+    for at, candidate in marks {
+      reason: Reason = if stop is some(first) {
+        first
+      } else if is_ignored {
+        :ignored_tie
+      } else if seen.has(candidate) {
+        :already_counted
+      } else if marks[..at].has(candidate) {
+        :doubled
+      } else {
+        continue
+      }
+
+      uncounted.push(Uncounted { candidate, reason })
+    }
+
+    counted = ovals.filter(oval => stop is none and not is_ignored and not seen.has(oval))
+    for oval in counted { seen.add(oval) }
+    if counted.size > 0 { choices.push(counted) }
+    outcomes.push(Outcome { counted, uncounted })
   }
 
-  choices
+  Count { outcomes, ranking: choices }
 }
 
 test "every small ballot matches the model, under every set of rules" {
@@ -79,7 +116,7 @@ test "every small ballot matches the model, under every set of rules" {
 
   for code in 0..7 * 7 * 7 * 7 {
     ballot = [code % 7, code / 7 % 7, code / 49 % 7, code / 343].map(row => copy rows[row])
-    expect ranking(rules, ballot) == model_ranking(rules, ballot)
+    expect count(rules, ballot) == model_count(rules, ballot)
   }
 }
 
@@ -87,5 +124,5 @@ type FewCandidates = Int where 1 <= it <= 6
 
 test "longer ballots match the model" (rules: Rules, rows: List<List<FewCandidates>>) {
   ballot = rows.map(row => row.map(number => Candidate(number)))
-  expect ranking(rules, ballot) == model_ranking(rules, ballot)
+  expect count(rules, ballot) == model_count(rules, ballot)
 }
