@@ -1,4 +1,5 @@
 import ./counting { Rules }
+import ./names { Name }
 import ./samples { lenient, mayor }
 
 test "reads each choice, and then the normalized line" {
@@ -58,17 +59,61 @@ test "ordinals go on past the tenth" {
     == "tenth 11th 12th 13th 21st 22nd 23rd 111th"
 }
 
-type OnRoster = Int where 1 <= it <= 5
+const places = "first second third fourth fifth sixth seventh eighth ninth tenth 11th 12th"
+
+// Twelve candidates, so that ballot numbers and places can have two digits.
+fn months(rules: Rules) -> Contest {
+  people = "Jan Feb Mar Apr May Jun Jul Aug Sep Oct Nov Dec".words().map(name => Name(name))
+  Contest { title: "Month", rules, candidates: people }
+}
+
+// Works out the summary and the choices from the normalized line, and expects to hear just those.
+fn check_choices(contest: Contest, ballot: Ballot) {
+  sentences = read_back(contest, ballot)
+  line = sentences[sentences.size - 1].trim_prefix("Normalized line: ")
+  choices = if line == "0" {
+    []
+  } else {
+    notation.resolve(contest.candidates, notation.split(line))
+  }
+
+  for index, choice in choices {
+    rank = 1
+      + (ballot.find_where(marks => counts_at(contest, marks, choice[0])) else panic("not ranked"))
+    people = choice.map(number => "{contest.candidates[number - 1].text}, number {number}")
+    who = if people.size == 1 { people[0] } else { "a tie between " + people.join(", and ") }
+    moved = if rank == index + 1 { "" } else { ", moved up from rank {rank}" }
+    expect sentences[index + 1] == "Your {places.words().list()[index]} choice is {who}{moved}."
+  }
+
+  expect sentences.count(sentence => sentence.starts_with("Your ")) == choices.size
+
+  counted = choices.sum(choice => choice.size)
+  lost = ballot.sum(marks => marks.size) - counted
+  expect sentences.count(sentence => sentence.contains(", would not count, because ")) == lost
+  expect sentences[0] == match (counted, lost) {
+    (0, _) => "Nothing would count, so this ballot would be blank."
+    (_, 0) => "Everything you ranked would count."
+    (1, _) => "1 entry would count, and {lost.with_commas()} would not."
+    else => "{counted} entries would count, and {lost.with_commas()} would not."
+  }
+}
+
+fn counts_at(contest: Contest, marks: [Candidate], candidate: Candidate) -> Bool {
+  marks.has(candidate) and (contest.rules.ties != :ignore or marks.all(mark => mark == candidate))
+}
+
+type OnRoster = Int where 1 <= it <= 12
 
 test "the spoken choices are those of the normalized line" (
   rules: Rules,
   rows: List<List<OnRoster>>,
 ) {
-  sentences = read_back(mayor(rules), rows.map(row => row.map(number => Candidate(number))))
-  spoken = sentences.filter(sentence => sentence.starts_with("Your ")).map(sentence => {
-    sentence.split_text("number ").list()[1..].map(rest => "{rest[..1]}").join("=")
-  })
+  check_choices(months(rules), rows.map(row => row.map(number => Candidate(number))))
+}
 
-  line = if spoken.is_empty() { "0" } else { spoken.join(">") }
-  expect sentences[sentences.size - 1] == "Normalized line: {line}"
+test "a long ranking is spoken in full, wherever it has a gap" {
+  var ballot: Ballot = List.filled_by(12, i => [Candidate(12 - i)])
+  ballot.insert(each(0..12), [])
+  check_choices(months(lenient), ballot)
 }
