@@ -13,6 +13,62 @@ pub type Correction =
 
 pub type Refusal = not_ranked(Candidate) | no_such_rank(last: Int)
 
+spec fn is_marked(ballot: [List<Candidate>], candidate: Candidate) -> Bool {
+  any marks in ballot { marks.has(candidate) }
+}
+
+spec fn withdrawn(ballot: [List<Candidate>], candidate: Candidate) -> [List<Candidate>] {
+  ballot
+    .filter(marks => marks.size == 0 or marks.any(mark => mark != candidate))
+    .map(marks => marks.filter(mark => mark != candidate))
+}
+
+// The correction is about candidates and ranks that the ballot has.
+spec fn is_possible(ballot: [List<Candidate>], correction: Correction) -> Bool {
+  match correction {
+    :add(_) => true
+    :remove(candidate) | :change(candidate, _) => is_marked(ballot, candidate)
+    :swap(one, other) => is_marked(ballot, one) and is_marked(ballot, other)
+    :remove_rank(rank) | :change_rank(rank, _) => 1 <= rank <= ballot.size
+    :put(candidate, rank) => 1 <= rank <= withdrawn(ballot, candidate).size + 1
+  }
+}
+
+// The ballot that the voter asked for, which may end with unused ranks.
+spec fn asked_for(ballot: [List<Candidate>], correction: Correction) -> [List<Candidate>] {
+  if not is_possible(ballot, correction) { return ballot }
+
+  match correction {
+    :add(marks) => ballot + [marks]
+    :remove(candidate) => withdrawn(ballot, candidate)
+    :remove_rank(rank) => ballot[..rank - 1] + ballot[rank..]
+    :put(candidate, rank) => {
+      rest = withdrawn(ballot, candidate)
+      rest[..rank - 1] + [[candidate]] + rest[rank - 1..]
+    }
+    :swap(one, other) => ballot.map(marks => marks.map(mark => if mark == other {
+      one
+    } else if mark == one {
+      other
+    } else {
+      mark
+    }))
+    :change(candidate, replacement) =>
+      ballot.map(marks => marks.map(mark => if mark != candidate { mark } else { replacement }))
+    :change_rank(rank, marks) => ballot[..rank - 1] + [marks] + ballot[rank..]
+  }
+}
+
+// The candidates that a correction names.
+pub spec fn named_in(correction: Correction) -> [Candidate] {
+  match correction {
+    :add(marks) | :change_rank(_, marks) => marks
+    :remove(candidate) | :put(candidate, _) => [candidate]
+    :swap(one, other) | :change(one, other) => [one, other]
+    :remove_rank(_) => []
+  }
+}
+
 fn check_ranked(ballot: Ballot, candidate: Candidate) {
   if not counting.is_ranked(ballot, candidate) { fail Refusal.not_ranked(candidate) }
 }
@@ -24,6 +80,8 @@ fn index_of_rank(rank: Int, last: Size) -> Size {
 
 // A rank that this empties is closed up, since a new gap could stop the count.
 fn withdraw(edit ballot: Ballot, candidate: Candidate) {
+  claim ballot == withdrawn(old ballot, candidate)
+
   ballot.retain(marks => marks.is_empty() or marks.any(mark => mark != candidate))
   for edit marks in ballot { marks.retain(mark => mark != candidate) }
 }
@@ -33,6 +91,24 @@ fn relabel(ballot: Ballot, rename: fn(Candidate) -> Candidate) -> Ballot {
 }
 
 pub fn corrected(take ballot: Ballot, correction: Correction) -> Ballot {
+  claim succeeds == is_possible(old ballot, correction)
+  claim if succeeds {
+    notation.is_used_part(result, asked_for(old ballot, correction))
+  }
+
+  claim if fails :not_ranked(candidate) {
+    named_in(correction).has(candidate) and not is_marked(old ballot, candidate)
+  }
+
+  // Nobody appears on the ballot without being named.
+  claim if succeeds {
+    every marks in result {
+      every mark in marks {
+        is_marked(old ballot, mark) or named_in(correction).has(mark)
+      }
+    }
+  }
+
   match correction {
     :add(marks) => ballot.push(marks)
     :remove(candidate) => {
@@ -64,4 +140,90 @@ pub fn corrected(take ballot: Ballot, correction: Correction) -> Ballot {
 
   notation.drop_unused_ranks(edit ballot)
   ballot
+}
+
+// Everyone else, with their order and their ties.
+spec fn others(ballot: [List<Candidate>], candidate: Candidate) -> [List<Candidate>] {
+  ballot.map(marks => marks.filter(mark => mark != candidate)).filter(marks => marks.size > 0)
+}
+
+spec fn gaps(ballot: [List<Candidate>]) -> Int { ballot.count(marks => marks.size == 0) }
+
+proof fn withdrawing_leaves_the_others(ballot: [List<Candidate>], candidate: Candidate) {
+  decreases ballot.size
+
+  claim others(withdrawn(ballot, candidate), candidate) == others(ballot, candidate)
+  claim gaps(withdrawn(ballot, candidate)) == gaps(ballot)
+
+  if ballot.last() is some(last) {
+    front = ballot[..ballot.size - 1]
+    withdrawing_leaves_the_others(front, candidate)
+    kept = last.filter(mark => mark != candidate)
+    prove kept.filter(mark => mark != candidate) == kept
+    prove (kept.size > 0) == last.any(mark => mark != candidate)
+    prove withdrawn(ballot, candidate) == withdrawn(front, candidate) + withdrawn([last], candidate)
+    ranks_add_up(front, [last], candidate)
+    ranks_add_up(withdrawn(front, candidate), withdrawn([last], candidate), candidate)
+  }
+}
+
+proof fn ranks_add_up(front: [List<Candidate>], back: [List<Candidate>], candidate: Candidate) {
+  claim others(front + back, candidate) == others(front, candidate) + others(back, candidate)
+  claim gaps(front + back) == gaps(front) + gaps(back)
+}
+
+proof fn unused_ranks_hold_nobody(
+  used: [List<Candidate>],
+  whole: [List<Candidate>],
+  candidate: Candidate,
+) {
+  require notation.is_used_part(used, whole)
+
+  claim others(used, candidate) == others(whole, candidate) and gaps(used) <= gaps(whole)
+
+  unused = whole[used.size..]
+  prove whole == used + unused
+  ranks_add_up(used, unused, candidate)
+  prove others(unused, candidate).size == 0
+}
+
+proof fn inserting_leaves_the_others(rest: [List<Candidate>], at: Int, candidate: Candidate) {
+  require 0 <= at <= rest.size
+
+  spec inserted = rest[..at] + [[candidate]] + rest[at..]
+  claim others(inserted, candidate) == others(rest, candidate) and gaps(inserted) == gaps(rest)
+
+  prove rest == rest[..at] + rest[at..]
+  ranks_add_up(rest[..at], rest[at..], candidate)
+  ranks_add_up(rest[..at], [[candidate]], candidate)
+  ranks_add_up(rest[..at] + [[candidate]], rest[at..], candidate)
+}
+
+// Taking a candidate out or moving one never loses, reorders or ties anyone else, and never opens a
+// gap that could stop the count.
+pub proof fn moving_one_leaves_the_others(ballot: Ballot, candidate: Candidate, rank: Int) {
+  claim if corrected(ballot, :remove(candidate)) returns after {
+    not is_marked(after, candidate)
+      and others(after, candidate) == others(ballot, candidate)
+      and gaps(after) <= gaps(ballot)
+  }
+
+  claim if corrected(ballot, :put(candidate, rank)) returns after {
+    1 <= rank <= after.size
+      and after[rank - 1] == [candidate]
+      and (every i in 0..after.size { after[i].has(candidate) == (i == rank - 1) })
+      and others(after, candidate) == others(ballot, candidate)
+      and gaps(after) <= gaps(ballot)
+  }
+
+  rest = withdrawn(ballot, candidate)
+  withdrawing_leaves_the_others(ballot, candidate)
+  if corrected(ballot, :remove(candidate)) returns after {
+    unused_ranks_hold_nobody(after, rest, candidate)
+  }
+
+  if corrected(ballot, :put(candidate, rank)) returns after {
+    inserting_leaves_the_others(rest, rank - 1, candidate)
+    unused_ranks_hold_nobody(after, asked_for(ballot, :put(candidate, rank)), candidate)
+  }
 }

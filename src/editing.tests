@@ -53,13 +53,84 @@ test "put gives the candidate just that rank, and leaves everyone else alone" (
   rows: List<List<Few>>,
 ) {
   before = ballot_of(rows)
-  rank = each(1, 2)
-  after = corrected(before, :put(1, rank))
-  expect after[rank - 1] == [1] and after.count(marks => marks.has(1)) == 1
-  expect others(after, 1) == others(before, 1) and gaps(after) == gaps(before)
+  for rank in 1..=others(before, 1).size + gaps(before) + 1 {
+    after = corrected(before, :put(1, rank))
+    expect after[rank - 1] == [1] and after.count(marks => marks.has(1)) == 1
+    expect others(after, 1) == others(before, 1) and gaps(after) == gaps(before)
+  }
 }
 
-test "swapping twice changes nothing" (rows: List<List<Few>>) {
+// A plain model, which edits one mark at a time. It returns none for a refusal.
+fn model_corrected(take ballot: Ballot, correction: Correction) -> Ballot? {
+  everyone = ballot.flat_map(marks => copy marks)
+  var next: Ballot = []
+  for index, marks in ballot {
+    var row = List<Candidate>()
+    for mark in marks {
+      match correction {
+        :remove(gone) | :put(gone, _) if mark == gone => {}
+        :swap(from, to) | :change(from, to) if mark == from => row.push(to)
+        :swap(to, from) if mark == from => row.push(to)
+        else => row.push(mark)
+      }
+    }
+
+    match correction {
+      :remove_rank(rank) if rank == index + 1 => {}
+      :change_rank(rank, new) if rank == index + 1 => next.push(new)
+      else => if row.size > 0 or marks.size == 0 { next.push(row) }
+    }
+  }
+
+  match correction {
+    :add(marks) => next.push(marks)
+    :put(candidate, rank) => {
+      if rank < 1 or rank > next.size + 1 { return none }
+      next.insert(rank - 1, [candidate])
+    }
+    :remove(one) | :change(one, _) => if not everyone.has(one) { return none }
+    :swap(one, other) => if not (everyone.has(one) and everyone.has(other)) { return none }
+    :remove_rank(rank) | :change_rank(rank, _) => if rank < 1 or rank > ballot.size { return none }
+  }
+
+  next.truncate(next.find_last_where(marks => marks.size > 0).map(at => at + 1) else 0)
+  next
+}
+
+test "every correction matches the model, at every rank" (
+  rows: List<List<Few>>,
+  one: Few,
+  other: Few,
+) {
+  before = rows.map(row => row.map(number => Candidate(number)))
+  var corrections: List<Correction> = [
+    :add([one]),
+    :add([one, other]),
+    :remove(one),
+    :swap(one, other),
+    :change(one, other),
+  ]
+  for rank in 0..=before.size + 2 {
+    corrections.append([
+      :remove_rank(rank),
+      :put(one, rank),
+      :change_rank(rank, []),
+      :change_rank(rank, [one, other]),
+    ])
+  }
+
+  for correction in corrections {
+    after: Ballot? = corrected(before, correction) catch _ { none }
+    expect after == model_corrected(before, correction)
+  }
+}
+
+test "swap trades two candidates' ranks, and a second one trades them back" (
+  rows: List<List<Few>>,
+) {
   before = ballot_of(rows)
-  expect corrected(corrected(before, :swap(1, 2)), :swap(2, 1)) == before
+  after = corrected(before, :swap(1, 2))
+  expect after.map(marks => (marks.has(1), marks.has(2)))
+    == before.map(marks => (marks.has(2), marks.has(1)))
+  expect corrected(after, :swap(2, 1)) == before
 }

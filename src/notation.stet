@@ -103,8 +103,18 @@ pub fn resolve_rank(candidates: [Name], rank_index: Size, entries: [Text]) -> Li
   marks
 }
 
+// `used` is `whole` up to its last mark.
+pub spec fn is_used_part(used: [List<Candidate>], whole: [List<Candidate>]) -> Bool {
+  used.size <= whole.size
+    and used == whole[..used.size]
+    and (used.size == 0 or used[used.size - 1].size > 0)
+    and every i in used.size..whole.size { whole[i].size == 0 }
+}
+
 // Empty ranks after the last mark are just the unused part of the ballot, and not gaps.
 pub fn drop_unused_ranks(edit ballot: Ballot) {
+  claim is_used_part(ballot, old ballot)
+
   while ballot.last() is some(marks) and marks.is_empty() { _ = ballot.pop() }
 }
 
