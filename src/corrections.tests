@@ -53,3 +53,30 @@ test "a fragment that fits two candidates isn't guessed in any position" {
     )
   ) fails Question { doubt: :several([4, 5]), .. }
 }
+
+type OnRoster = Int where 1 <= it <= 5
+
+// The ways to name each candidate.
+fn spellings(candidate: Candidate) -> List<Text> {
+  name = mayor().name(candidate)
+  ["{candidate}", name, name.cut(' ').0.upper_ascii()]
+}
+
+test "every correction is understood, by number or by name" (
+  one: OnRoster,
+  other: OnRoster,
+  rank: u16,
+) {
+  for first in spellings(one) {
+    for second in spellings(other) {
+      expect read("add {first}") == :add([one])
+      expect read("add {first}={second}") == :add([one, other])
+      expect read("remove {first}") == :remove(one)
+      expect read("remove rank {rank}") == :remove_rank(rank)
+      expect read("put {first} at rank {rank}") == :put(one, rank)
+      expect read("swap {first} and {second}") == :swap(one, other)
+      expect read("change {first} to {second}") == :change(one, other)
+      expect read("change rank {rank} to {first} = {second}") == :change_rank(rank, [one, other])
+    }
+  }
+}

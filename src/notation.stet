@@ -90,6 +90,16 @@ pub fn resolve_rank(candidates: [Name], rank_index: Size, entries: [Text]) -> Li
   }
 
   claim if are_numbers(candidates, entries) { succeeds and result == numbered_marks(entries) }
+  claim if succeeds {
+    every mark in result { mark <= candidates.size }
+  }
+
+  claim if fails question {
+    question.rank_index == rank_index
+      and question.position < entries.size
+      and identify(candidates, entries[question.position]) fails doubt
+      and doubt == question.doubt
+  }
 
   var marks = List<Candidate>()
   for position, entry in entries {
@@ -143,6 +153,15 @@ pub fn resolve(candidates: [Name], entries: Entries) -> Ballot {
   }
 
   claim if succeeds and result.size > 0 { result[result.size - 1].size > 0 }
+  claim if succeeds { is_on_roster(candidates, result) }
+
+  // The question is about an entry that really isn't understood, and says where it is.
+  claim if fails question {
+    question.rank_index < entries.size
+      and question.position < entries[question.rank_index].size
+      and identify(candidates, entries[question.rank_index][question.position]) fails doubt
+      and doubt == question.doubt
+  }
 
   var ballot: Ballot = []
   for rank_index, rank in entries { ballot.push(resolve_rank(candidates, rank_index, rank)) }
