@@ -9,6 +9,8 @@ import ./guide
 import ./notation { Doubt, Entries, Question }
 import ./readback
 
+part turns
+
 // A ranking that's waiting for the voter to clear up one of its entries.
 data Pending { entries: Entries, question: Question }
 
@@ -20,6 +22,13 @@ pub type Session {
   pending: Pending? = none,
   pub readonly is_over: Bool = false,
 }
+  // However a ballot was made, it has only the contest's candidates.
+  claim every ballot in @history { notation.is_on_roster(@contest.candidates, ballot) }
+  claim if @pending is some(pending) {
+    pending.question.rank_index < pending.entries.size
+      and pending.question.position < pending.entries[pending.question.rank_index].size
+  }
+  claim every method { @contest == old @contest }
 
 pub fn Session.new(take contest: Contest) -> Session { Session { contest } }
 
@@ -55,6 +64,8 @@ fn explain_refusal(contest: Contest, refusal: Refusal) -> Text {
 }
 
 fn Session.status(self) -> List<Text> {
+  claim tells_state(self, result)
+
   if @pending is some(pending) { return ask(@contest, pending.question) }
   ballot = @history.last() else return ["You have no ranking yet.", guide.how_to_rank]
   readback.read_back(@contest, ballot)
@@ -62,12 +73,18 @@ fn Session.status(self) -> List<Text> {
 
 // A step that changes nothing isn't kept, so that undo always takes something back.
 fn Session.adopt(edit self, take ballot: Ballot) -> List<Text> {
+  proved require notation.is_on_roster(@contest.candidates, ballot)
+
+  claim is_adopted(old self, self, old ballot) and tells_state(self, result)
+
   @pending = none
   if not (@history.last() is some(current) and current == ballot) { @history.push(ballot) }
   @status()
 }
 
 fn Session.undo(edit self) -> List<Text> {
+  claim is_served(old self, self, :undo, result)
+
   if @pending.take() is none and @history.pop() is none { return ["There is nothing to undo."] }
   var sentences: List<Text> = ["Undone."]
   sentences.append(@status())
@@ -75,6 +92,8 @@ fn Session.undo(edit self) -> List<Text> {
 }
 
 fn Session.serve(edit self, request: Request) -> List<Text> {
+  claim is_served(old self, self, request, result)
+
   match request {
     :read => @status()
     :undo => @undo()
@@ -89,6 +108,8 @@ fn Session.serve(edit self, request: Request) -> List<Text> {
 }
 
 fn Session.enter(edit self, entries: Entries) -> List<Text> {
+  claim is_entered(old self, self, entries) and tells_state(self, result)
+
   ballot = notation.resolve(@contest.candidates, entries) catch question {
     @pending = Pending { entries, question }
     return @status()
@@ -98,6 +119,8 @@ fn Session.enter(edit self, entries: Entries) -> List<Text> {
 }
 
 fn Session.correct(edit self, verb: Verb, words: [Text]) -> List<Text> {
+  claim is_corrected(old self, self, verb, words, result)
+
   // The voter might mean either the unfinished ranking or the one before it.
   if @pending is some(pending) {
     var sentences: List<Text> = ["Nothing changed. There is a question to answer first."]
@@ -122,6 +145,8 @@ fn Session.correct(edit self, verb: Verb, words: [Text]) -> List<Text> {
 
 // A lone name or number answers the open question, if there is one. Anything else is a new ranking.
 fn Session.enter_or_answer(edit self, line: Str) -> List<Text> {
+  claim is_ranked_or_answered(old self, self, line) and tells_state(self, result)
+
   if not line.has('>') and not line.has('=') and @pending.take() is some(pending) {
     Pending { entries, question } = take pending
     var answered = entries
@@ -133,6 +158,17 @@ fn Session.enter_or_answer(edit self, line: Str) -> List<Text> {
 }
 
 pub fn Session.respond(edit self, input: [u8]) -> List<Text> {
+  spec typed = unicode.trim(input.utf8() else "")
+
+  claim is_turn(old self, self, typed, result)
+  claim @is_over == (old @is_over or typed.lower_ascii() == "done" or typed.lower_ascii() == "quit")
+
+  // Whatever the line was, the voter hears about any change, and loses at most one earlier ballot.
+  claim is_unchanged(old self, self)
+    or tells_state(self, result)
+    or (result.size > 0 and tells_state(self, result[1..]))
+  claim (old @history).is_prefix_of(@history) or typed.lower_ascii() == "undo"
+
   // Replacing the bad bytes could turn one name into the start of another.
   text = input.utf8() else return ["That line is not UTF-8 text. Nothing changed."]
   line = unicode.trim(text)
@@ -145,6 +181,14 @@ pub fn Session.respond(edit self, input: [u8]) -> List<Text> {
 // An earlier ranking's line is withheld after one that wasn't understood, or it would pass for
 // that.
 pub fn Session.farewell(self) -> List<Text> {
+  claim result.size > 0
+  claim if @pending is none and @history.last() is some(ballot) {
+    result[result.size - 1]
+      == readback.normalized_sentence(counting.count(@contest.rules, ballot).ranking)
+  } else {
+    every sentence in result { not sentence.starts_with("Normalized line") }
+  }
+
   var sentences: List<Text> = ["Practice is over. No vote was cast."]
   if @has_open_question() {
     sentences.push("Your last ranking was not understood, so there is no normalized line.")

@@ -1,4 +1,4 @@
-import ./counting { Rules }
+import ./counting { Candidate, Rules }
 import ./samples { mayor }
 
 // Types each line, and returns the reply to the last one.
@@ -137,4 +137,94 @@ test "typed control codes aren't sent back to the terminal" {
 test "a line that isn't UTF-8 is refused" {
   var session = Session(mayor())
   expect session.respond(['m', 0xfc]) == ["That line is not UTF-8 text. Nothing changed."]
+}
+
+// What a voter may type for one entry, and the ballot number that it means if it's understood.
+table Token | typed: Str | number: Int? {
+  maria     | "mar"      | 1
+  ben       | "2"        | 2
+  dana      | "Dana K"   | 4
+  nobody    | "0"        | 0
+  ambiguous | "dan"      | none
+  too_high  | "9"        | none
+}
+
+type Row = List<Token> where it.size <= 3
+type Rows = List<Row> where it.size <= 5
+type Step = rank(Rows) | lone(Token) | add(Token) | remove_first | undo | read | help
+
+fn typed_for(step: Step) -> Text {
+  match step {
+    :rank(rows) => rows.map(row => row.map(token => token.typed).join("=")).join(">") + ">"
+    :lone(token) => token.typed
+    :add(token) => "add {token.typed}"
+    :remove_first => "remove rank 1"
+    :undo => "undo"
+    :read => "read"
+    :help => "help"
+  }
+}
+
+// A plain model of the conversation, written from README.md and NOTES.md.
+data Model { ballots: List<Ballot> = [], unclear: List<List<Token>>? = none }
+
+fn first_unclear(rows: [List<Token>]) -> (Int, Int)? {
+  for index, row in rows {
+    if row.find_where(token => token.number is none) is some(at) { return (index, at) }
+  }
+
+  none
+}
+
+fn Model.keep(edit self, ballot: Ballot) {
+  used = copy ballot[..ballot.find_last_where(marks => marks.size > 0).map(at => at + 1) else 0]
+  if @ballots.last() != some(used) { @ballots.push(used) }
+}
+
+fn Model.enter(edit self, rows: List<List<Token>>) {
+  @unclear = if first_unclear(rows) is none { none } else { rows }
+  if @unclear is none {
+    @keep(rows.map(row => row.filter_map(token => Candidate.of(try token.number))))
+  }
+}
+
+fn Model.take_step(edit self, step: Step) {
+  current = copy @ballots.last() else []
+  match step {
+    :rank(rows) => @enter(rows.map(row => row.map(token => token)))
+    :lone(token) => {
+      var rows: List<List<Token>> = copy @unclear else [[:ambiguous]]
+      (index, at) = first_unclear(rows) else panic("a question is about an unclear entry")
+      rows[index][at] = token
+      @enter(rows)
+    }
+    :add(token) => if @unclear is none and Candidate.of(token.number else 0) is some(candidate) {
+      @keep(current + [[candidate]])
+    }
+    :remove_first => if @unclear is none and current.size > 0 { @keep(current[1..]) }
+    :undo => if @unclear is none { _ = @ballots.pop() } else { @unclear = none }
+    :read | :help => {}
+  }
+}
+
+test "answers, corrections and undo leave what the model does" (rules: Rules, steps: List<Step>) {
+  contest = mayor(rules)
+  var session = Session(contest), model = Model {}
+  for step in steps {
+    _ = session.respond(typed_for(step))
+    model.take_step(step)
+    expect session.history == model.ballots
+
+    heard = session.respond("read")
+    parting = session.farewell()[1..]
+    if model.unclear is some(rows) and first_unclear(rows) is some((index, at)) {
+      expect heard[0].starts_with("At rank {index + 1}, \"{rows[index][at].typed}\"")
+      expect parting == ["Your last ranking was not understood, so there is no normalized line."]
+    } else if model.ballots.last() is some(ballot) {
+      expect heard == readback.read_back(contest, ballot)
+      expect parting == heard.last_items(1)
+    } else {
+      expect heard[0] == "You have no ranking yet." and parting.is_empty()
+    }
+  }
 }

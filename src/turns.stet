@@ -1,0 +1,112 @@
+// What each kind of line has to do to a conversation. `Session.respond` is proved to follow this.
+part of session
+
+spec fn is_unchanged(before: Session, after: Session) -> Bool {
+  after.history == before.history and after.pending == before.pending
+}
+
+// The ballot becomes the current one, and the earlier ones are kept for undo.
+spec fn is_adopted(before: Session, after: Session, ballot: Ballot) -> Bool {
+  after.pending is none
+    and if before.history.last() == some(ballot) {
+      after.history == before.history
+    } else {
+      after.history == before.history + [ballot]
+    }
+}
+
+// Either every entry is understood, or there's a question and no new ballot.
+spec fn is_entered(before: Session, after: Session, entries: Entries) -> Bool {
+  match after.pending {
+    none => notation.resolve(before.contest.candidates, entries) returns ballot
+      and is_adopted(before, after, ballot)
+    some(pending) => pending.entries == entries
+      and notation.resolve(before.contest.candidates, entries) fails question
+      and pending.question == question
+      and after.history == before.history
+  }
+}
+
+// The answer takes the place of the entry that was asked about, and of no other.
+spec fn with_answer(pending: Pending, answer: Text) -> Entries {
+  question = pending.question
+  rank = pending.entries.get(question.rank_index) else return pending.entries
+  if question.position >= rank.size { return pending.entries }
+  pending.entries.with_item_at(question.rank_index, rank.with_item_at(question.position, answer))
+}
+
+spec fn is_ranked_or_answered(before: Session, after: Session, line: Str) -> Bool {
+  if before.pending is some(pending) and not line.has('>') and not line.has('=') {
+    any entries: Entries {
+      entries == with_answer(pending, line) and is_entered(before, after, entries)
+    }
+  } else {
+    is_entered(before, after, notation.split(line))
+  }
+}
+
+spec fn is_undone(before: Session, after: Session) -> Bool {
+  after.pending is none
+    and if before.pending is none and before.history.size > 0 {
+      after.history == before.history[..before.history.size - 1]
+    } else {
+      after.history == before.history
+    }
+}
+
+// The voter hears the open question, or else the readback of the current ballot.
+spec fn tells_state(session: Session, sentences: [Text]) -> Bool {
+  if session.pending is some(pending) {
+    sentences == ask(session.contest, pending.question)
+  } else if session.history.last() is some(ballot) {
+    sentences == readback.read_back(session.contest, ballot)
+  } else {
+    sentences.size == 2 and sentences[0] == "You have no ranking yet."
+  }
+}
+
+spec fn is_refusal(before: Session, after: Session, sentences: [Text]) -> Bool {
+  is_unchanged(before, after)
+    and sentences.size > 0
+    and sentences[0].starts_with("Nothing changed.")
+}
+
+spec fn is_corrected(
+  before: Session,
+  after: Session,
+  verb: Verb,
+  words: [Text],
+  sentences: [Text],
+) -> Bool {
+  if before.pending is none
+      and corrections.parse(before.contest.candidates, verb, words) returns correction
+      and editing.corrected(before.history.last() else [], correction) returns ballot {
+    is_adopted(before, after, ballot) and tells_state(after, sentences)
+  } else {
+    is_refusal(before, after, sentences)
+  }
+}
+
+spec fn is_served(before: Session, after: Session, request: Request, sentences: [Text]) -> Bool {
+  match request {
+    :undo if before.pending is not none or before.history.size > 0 => is_undone(before, after)
+      and sentences.size > 0
+      and sentences[0] == "Undone."
+      and tells_state(after, sentences[1..])
+    :read => is_unchanged(before, after) and tells_state(after, sentences)
+    else => is_unchanged(before, after)
+  }
+}
+
+// `line` is what was typed, less the spaces around it. It's empty for a line that isn't UTF-8.
+spec fn is_turn(before: Session, after: Session, line: Str, sentences: [Text]) -> Bool {
+  if line.size == 0 {
+    is_unchanged(before, after)
+  } else if Request.from_name(line.lower_ascii()) is some(request) {
+    is_served(before, after, request, sentences)
+  } else if corrections.split_verb(line) is some((verb, words)) {
+    is_corrected(before, after, verb, words, sentences)
+  } else {
+    is_ranked_or_answered(before, after, line) and tells_state(after, sentences)
+  }
+}
