@@ -19,6 +19,10 @@ pub data Misuse {}
 
 // Returns none for a ranking, even one that starts with a fragment such as the "add" of Addison.
 pub fn split_verb(line: Str) -> (Verb, List<Text>)? {
+  // A normalized line starts with a digit, and must never be taken for a correction.
+  claim if line.size > 0 and line[0].is_digit() { result is none }
+
+  if line.get(0) is some(byte) and byte.is_digit() { return none }
   words = unicode.words(line).map(word => word.lower_ascii())
   verb = try Verb.from_name(try words.first())
   if words.get(1) is some(next) and (next.starts_with(">") or next.starts_with("=")) { return none }

@@ -17,7 +17,7 @@ test "reads each correction" {
 }
 
 test "a ranking may start with a verb's letters" {
-  expect split_verb(each("add>lee", "add > lee", "put =2", "addison", "lee add")) is none
+  expect split_verb(each("add>lee", "add > lee", "put =2", "addison", "lee add", "1 add")) is none
 }
 
 test "the wrong form is refused" {

@@ -18,10 +18,30 @@ Options is cli.Cli { contest as "CONTEST" }
 
 // Each reply is written at once, so that a screen reader speaks it before the next line is typed.
 fn say(sentences: [Text]) {
+  claim if succeeds and sentences.size > 0 { io.printed() == sentences.join("\n") + "\n" }
+
   if not sentences.is_empty() { io.write_stdout(sentences.join("\n") + "\n") }
 }
 
 fn converse(edit session: Session) {
+  // The session gets each line as it was typed, and the voter hears its replies and nothing else.
+  claim before Session.respond(_, line) {
+    last io.Reader.read_line returned some(typed) and line == typed
+  }
+
+  claim after Session.respond returned reply { say(reply) called }
+  claim before say(sentences) {
+    (last Session.respond returned reply and sentences == reply)
+      or (last Session.greeting returned greeting and sentences == greeting)
+      or (last Session.farewell returned farewell and sentences == farewell)
+  }
+
+  claim if succeeds {
+    any Session.farewell returned farewell { last say(said) returned _ and said == farewell }
+  }
+
+  claim never uses Stdout except [say]
+
   say(session.greeting())
   var input = io.stdin()
   while not session.is_over and input.read_line() is some(line) { say(session.respond(line)) }

@@ -201,3 +201,23 @@ pub proof fn normalized_line_reads_back(candidates: [Name], rules: Rules, ballot
 
   ranking_reads_back(candidates, ranking)
 }
+
+// The line can't be mistaken for a command, and has no spaces to trim.
+pub proof fn normalized_line_is_numeric(ranking: Ballot) {
+  require every marks in ranking { marks.size > 0 }
+
+  spec line = normalized_line(ranking)
+  claim line.size > 0 and line[0].is_digit() and is_numeric(line)
+
+  prove every marks in ranking {
+    is_numeric(tie_text(marks)) and tie_text(marks).size > 0 and tie_text(marks)[0].is_digit()
+  } by {
+    join_is_numeric(marks.map(mark => decimal(mark)), '=')
+  }
+
+  if ranking.size > 0 { join_is_numeric(ranking.map(marks => tie_text(marks)), '>') }
+}
+
+pub spec fn is_numeric(text: [u8]) -> Bool {
+  every byte in text { byte.is_digit() or byte == '>' or byte == '=' }
+}

@@ -110,3 +110,31 @@ spec fn is_turn(before: Session, after: Session, line: Str, sentences: [Text]) -
     is_ranked_or_answered(before, after, line) and tells_state(after, sentences)
   }
 }
+
+// Take any ballot that a session has kept, and type its normalized line into a session of the same
+// contest. Unless that answers an open question, it becomes the current ballot, all of it counts,
+// and that is what the voter hears.
+pub proof fn typed_back_line_reads_the_same(
+  earlier: Session,
+  ballot: Ballot,
+  before: Session,
+  after: Session,
+  sentences: [Text],
+) {
+  spec ranking = counting.count(earlier.contest.rules, ballot).ranking
+  spec line = notation.normalized_line(ranking)
+
+  require earlier.history.has(ballot), before.contest == earlier.contest
+  require before.pending is none or line.has('>') or line.has('=')
+  require is_turn(before, after, unicode.trim(line), sentences)
+
+  claim after.pending is none and after.history.last() == some(ranking)
+  claim counting.count(before.contest.rules, ranking).ranking == ranking
+  claim tells_state(after, sentences)
+
+  notation.normalized_line_reads_back(earlier.contest.candidates, earlier.contest.rules, ballot)
+  notation.normalized_line_is_numeric(ranking)
+  prove unicode.trim(line) == line
+  prove line.lower_ascii()[0].is_digit()
+  prove Request.from_name(line.lower_ascii()) is none
+}
