@@ -1,4 +1,4 @@
-import ./counting { Candidate, Rules }
+import ./counting { Candidate, GapRule, RankLimit, RepeatRule, Rules, TieRule }
 import ./samples { mayor }
 
 // Types each line, and returns the reply to the last one.
@@ -87,7 +87,7 @@ test "a correction waits for the open question" {
 
 const openings: List<Text> = [
   "", "1>2>3", "mar>>", "dan=", "add ", "remove ", "remove rank ", "put lee at rank ",
-  "swap 1 and ", "change 2 to ", "change rank 1 to ", "undo",
+  "swap 1 and ", "change 2 to ", "change rank 1 to ", "undo", "read", "list", "rules", "help",
 ]
 
 const endings: List<Text> = [
@@ -105,17 +105,29 @@ const endings: List<Text> = [
   "\u{202e}",
 ]
 
-type Pick = Int where 0 <= it < 12
+type Opening = Int where 0 <= it < 16
+type Ending = Int where 0 <= it < 12
+
+// The contest file and the questions rely on `is_unsafe_to_print`, so this lists the codes too.
+fn is_speakable(sentence: Str) -> Bool {
+  not sentence.is_blank() and sentence.char_list().all(c => {
+    code = Int(c)
+    not c.is_unsafe_to_print()
+      and code is not 0..=0x1f | 0x7f..=0x9f | 0x2028..=0x202e | 0x2066..=0x2069
+  })
+}
+
+fn are_speakable(sentences: [Text]) -> Bool { sentences.all(sentence => is_speakable(sentence)) }
 
 test "any conversation is plain text, and a refusal changes nothing" (
   rules: Rules,
-  lines: List<(Pick, Pick)>,
+  lines: List<(Opening, Ending)>,
 ) {
   var session = Session(mayor(rules))
   for (opening, ending) in lines {
     before = (copy session.history, copy session.pending)
     sentences = session.respond(openings[opening] + endings[ending])
-    expect sentences.all(sentence => sentence.char_list().all(c => not c.is_unsafe_to_print()))
+    expect are_speakable(sentences) and are_speakable(session.farewell())
     if sentences.any(sentence => sentence.starts_with("Nothing changed.")) {
       expect (session.history, session.pending) == before
     }
@@ -128,6 +140,71 @@ test "any conversation is plain text, and a refusal changes nothing" (
         and not again.any(sentence => sentence.contains("would not"))
     }
   }
+}
+
+// Hears every kind of reply in a contest with this title and this name, or else why its file is
+// refused. The name is there twice, so that it's asked about.
+fn check_speakable(title: Str, name: Str, typed: Str) {
+  file = "contest: {title}\nties: allow\nskipped ranks: stop\nrepeats: ignore\n"
+    + "candidate: Ann {name}\ncandidate: Ann {name}\ncandidate: {name} Bo\n"
+  var session = Session(contest.parse(file) catch problem {
+    expect is_speakable(problem.message())
+    return
+  })
+
+  var lines: List<Text> = [
+    "1=2>1>>3",
+    "remove 3",
+    "remove 3",
+    "add ann",
+    "add x{typed}",
+    "ann>1",
+    "x{typed}",
+    "add 1",
+    typed,
+  ]
+  lines.append(Request.all.map(request => "{request.name}"))
+  lines.append(Verb.all.map(verb => "{verb.name}"))
+
+  expect are_speakable(session.greeting())
+  for line in lines {
+    expect are_speakable(session.respond(line)) and are_speakable(session.farewell())
+  }
+}
+
+test "any title, name and typed line are spoken as plain text" (
+  title: Text,
+  name: Text,
+  typed: Text,
+) {
+  // One at a time too, since a file is refused for either its title or a name.
+  check_speakable(title, name, typed)
+  check_speakable(title, "Lee", "lee")
+  check_speakable("Mayor", name, name)
+  check_speakable("Mayor", "Lee", typed)
+}
+
+test "no control code is spoken, wherever it comes from" {
+  for (first, last) in [(0, 0xa0), (0x2027, 0x202f), (0x2065, 0x206a)] {
+    for code in first..=last {
+      text = "a{Char.of(u32(code)) else panic("not a character")}b"
+      check_speakable(text, "Lee", "lee")
+      check_speakable("Mayor", text, "lee")
+      check_speakable("Mayor", "Lee", text)
+    }
+  }
+}
+
+test "the guide is plain text under every set of rules" {
+  rules = Rules {
+    ties: each(TieRule.all),
+    gaps: each(GapRule.all),
+    repeats: each(RepeatRule.all),
+    rank_limit: RankLimit.of(each(0, 1, 5)),
+  }
+
+  var session = Session(mayor(rules))
+  for request in Request.all { expect are_speakable(session.respond(request.name)) }
 }
 
 test "typed control codes aren't sent back to the terminal" {
