@@ -203,26 +203,6 @@ spec fn has_those_counted(
   }
 }
 
-// Until counting stops, a repeat is a mark for someone who already counts.
-proof fn repeat_counts_earlier(
-  rules: Rules,
-  ballot: [List<Candidate>],
-  index: Int,
-  mark: Candidate,
-) {
-  require 0 <= index <= ballot.size, gets_through(rules, ballot, index)
-  decreases index
-
-  claim is_repeat(rules, ballot, index, mark) == counts_earlier(rules, ballot, index, mark)
-
-  if index > 0 {
-    repeat_counts_earlier(rules, ballot, index - 1, mark)
-    prove counts_earlier(rules, ballot, index, mark)
-      == (counts_earlier(rules, ballot, index - 1, mark)
-        or must_count(rules, ballot, index - 1, mark))
-  }
-}
-
 proof fn stays_clean(rules: Rules, ranking: [List<Candidate>], choice: List<Candidate>) {
   require is_clean(rules, ranking), ranking.size < (rules.rank_limit else ranking.size + 1)
   require is_ascending(choice), choice.size == 1 or (choice.size > 1 and rules.ties == :allow)
@@ -362,8 +342,6 @@ pub fn count(rules: Rules, ballot: Ballot) -> Count {
   var outcomes = List<Outcome>(), ranking: Ballot = [], stop: Stop? = none
   for index, marks in ballot {
     invariant outcomes.size == index and ranking.size <= index
-    invariant every i in 0..index { accounts_for(outcomes[i], ballot[i]) }
-    invariant ranking == outcomes.map(done => done.counted).filter(counted => counted.size > 0)
     invariant is_clean(rules, ranking)
     invariant has_those_counted(rules, ballot, index, ranking)
     invariant match stop {
@@ -378,15 +356,10 @@ pub fn count(rules: Rules, ballot: Ballot) -> Count {
     // A clean ballot never stops the count, and is copied rank by rank.
     invariant if is_clean(rules, ballot) { stop is none and ranking == ballot[..index] }
 
+    // Until counting stops, a repeat is a mark for someone who already counts.
     prove if stop is none {
       every mark: Candidate {
         is_repeat(rules, ballot, index, mark) == counts_earlier(rules, ballot, index, mark)
-      }
-    } by {
-      prove every mark: Candidate {
-        is_repeat(rules, ballot, index, mark) == counts_earlier(rules, ballot, index, mark)
-      } by {
-        repeat_counts_earlier(rules, ballot, index, mark)
       }
     }
 

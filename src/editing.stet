@@ -182,8 +182,6 @@ proof fn unused_ranks_hold_nobody(
   claim others(used, candidate) == others(whole, candidate) and gaps(used) <= gaps(whole)
 
   unused = whole[used.size..]
-  prove whole == used + unused
-  ranks_add_up(used, unused, candidate)
   prove others(unused, candidate).size == 0
 }
 
@@ -194,8 +192,6 @@ proof fn inserting_leaves_the_others(rest: [List<Candidate>], at: Int, candidate
   claim others(inserted, candidate) == others(rest, candidate) and gaps(inserted) == gaps(rest)
 
   prove rest == rest[..at] + rest[at..]
-  ranks_add_up(rest[..at], rest[at..], candidate)
-  ranks_add_up(rest[..at], [[candidate]], candidate)
   ranks_add_up(rest[..at] + [[candidate]], rest[at..], candidate)
 }
 

@@ -211,11 +211,7 @@ pub proof fn normalized_line_is_numeric(ranking: Ballot) {
 
   prove every marks in ranking {
     is_numeric(tie_text(marks)) and tie_text(marks).size > 0 and tie_text(marks)[0].is_digit()
-  } by {
-    join_is_numeric(marks.map(mark => decimal(mark)), '=')
   }
-
-  if ranking.size > 0 { join_is_numeric(ranking.map(marks => tie_text(marks)), '>') }
 }
 
 pub spec fn is_numeric(text: [u8]) -> Bool {

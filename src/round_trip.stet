@@ -61,15 +61,3 @@ proof fn ranking_reads_back(candidates: [Name], ranking: Ballot) {
     }
   }
 }
-
-proof fn join_is_numeric(pieces: [[u8]], separator: u8) {
-  require pieces.size > 0, separator == '>' or separator == '='
-  require every piece in pieces { is_numeric(piece) and piece.size > 0 and piece[0].is_digit() }
-  decreases pieces.size
-
-  spec joined = pieces.join([separator])
-  claim is_numeric(joined) and joined.size > 0 and joined[0].is_digit()
-
-  last = pieces.size - 1
-  if last > 0 { join_is_numeric(pieces[..last], separator) }
-}
