@@ -57,19 +57,46 @@ Each line is a setting, a colon and a value, and `#` begins a comment line. See
 With `stop`, nothing counts at that rank or after it.
 
 ## What's proved and what's tested
-Proved, for every contest:
+These are proved for every contest and every typed line. Each says where its proof stops.
 
-- A fragment is taken for a candidate exactly when it fits that candidate and no other, and a ranking
-  is read only if every entry is understood. What "fits" means, with case and accents, is only tested.
-- Every mark either counts, or gets a reason that is true of the ballot and the rules. The readback
-  has a sentence for each of those, and for each skipped rank. Their wording is only tested.
-- The effective ranking has only candidates who were ranked, each once and in the voter's order, with
-  no forbidden tie and no more ranks than the contest has.
-- For any ballot of the contest's candidates, the normalized line's text is read as a ranking without
-  a question, and counts as the same effective ranking.
+- **Names.** In a ranking, an answer or a correction, a fragment is taken for a candidate exactly when
+  it fits that candidate and no other. If any entry isn't understood, there's no new ballot. What
+  "fits" means, with case and accents, is only tested, and so is the wording of a question.
+- **Counting.** A mark counts exactly when the rules say that it does. Counting stops at the first
+  rank where they say it must, and nothing counts there or after it. The effective ranking has only
+  candidates who were ranked, each once and in the voter's order, with no forbidden tie and no more
+  ranks than the contest has. The rules are as `required_stop` and `must_count` define them in
+  [src/counting.stet](src/counting.stet). Reading them from the contest file is only tested.
+- **Reasons.** Every other mark gets one reason, and all that it says is true. A candidate who
+  "already counts" does count, at an earlier rank or the same one as it says. A stop is the first
+  one, and "only N ranks" is the contest's own limit.
+- **The readback.** It's word for word what [src/wording.stet](src/wording.stet) gives: the summary
+  with its numbers, each choice with its place, names, ballot numbers and any rank that it moved up
+  from, a sentence for each lost mark and skipped rank, the normalized line, and nothing else.
+- **The normalized line.** However the ballot was made, typing its normalized line gives the same
+  effective ranking, with no question. The exception is a lone number typed while a question is
+  open, which answers it. The farewell ends with the current ballot's line, and has none while a
+  question is open.
+- **Corrections.** One that's accepted makes just the change that its words ask for, and one that's
+  refused changes nothing. `remove` and `put` of a candidate leave everyone else's order and ties
+  alone, and open no gap. Once it's understood, a correction is refused only for a candidate or a
+  rank that isn't there, or an open question. Splitting the line into a verb and words is only
+  tested, and so is that every well-formed correction is understood.
+- **The conversation.** An answer replaces just the entry that was asked about. `undo` cancels the
+  question, or else goes back one ballot, and the other commands change neither. After any change,
+  the reply gives the open question or the readback of the current ballot, if there is one. The main
+  loop passes on each line as it was read, and prints only the greeting, each reply and the farewell.
 
-Only tested: that counting stops wherever the rules say it must (against a plain model, on every
-combination of rules), the sentences that name the counted choices, the contest file, corrections,
-and the conversation, including telling a ranking from a command or an answer. A script runs 1,000
-candidates and a line of 100,000 entries through the built program. It hasn't been tried with a real
-screen reader.
+The proofs are about calls that return, so it isn't proved that the program never crashes. Indexes
+and sums that the compiler couldn't prove safe are checked at run time.
+
+Only tested:
+
+- That everything is plain text with no control codes. The tests hear every kind of reply, with drawn
+  titles, names and typed lines, and with each control code in each of those.
+- The contest file, the exit codes, and the wording of the greeting, `list`, `rules`, `help`,
+  questions and refusals.
+- Size: a script runs 1,000 candidates and a line of 100,000 entries through the built program.
+
+Counting with its reasons, corrections and the conversation are also each compared with a plain
+model. It hasn't been tried with a real screen reader.
