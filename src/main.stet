@@ -29,6 +29,7 @@ fn converse(edit session: Session) {
     last io.Reader.read_line returned some(typed) and line == typed
   }
 
+  claim after io.Reader.read_line returned some(typed) { Session.respond(_, typed) called }
   claim after Session.respond returned reply { say(reply) called }
   claim before say(sentences) {
     (last Session.respond returned reply and sentences == reply)
