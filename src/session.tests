@@ -211,6 +211,15 @@ test "typed control codes aren't sent back to the terminal" {
   expect reply(["\u{1b}[2J"])[0].starts_with("At rank 1, \"\u{fffd}[2J\"")
 }
 
+// A terminal sends ESC [ B for the down arrow, and ESC [ D for the left one.
+test "an arrow key isn't taken for the start of a name" {
+  expect reply(["1>3", "\u{1b}[B"])
+    == ["At rank 1, \"\u{fffd}[B\" does not start any candidate's name.", who]
+  expect last_sentence(["1>dan>3", "\u{1b}[B"]) == who
+  expect last_sentence(["1>\u{1b}[D k"]) == who
+  expect reply(["1>2", "remove \u{1b}[B"])[0] == "Nothing changed."
+}
+
 test "a line that isn't UTF-8 is refused" {
   var session = Session(mayor())
   expect session.respond(['m', 0xfc]) == ["That line is not UTF-8 text. Nothing changed."]
