@@ -52,6 +52,13 @@ pub fn identify(candidates: [Name], entry: Str) -> Candidate? fails Doubt {
     }
   }
 
+  // What a key such as an arrow sends is never taken for a name, and nor is a garbled letter.
+  claim if succeeds and result is not none and not is_number(typed) {
+    every c in typed.char_list() {
+      Int(c) is not 0..=8 | 0x0e..=0x1f | 0x7f..=0x84 | 0x86..=0x9f | 0xfffd
+    }
+  }
+
   claim if entry.parse_digits(10) is some(number) and number <= candidates.size {
     succeeds and result == Candidate.of(number)
   }
