@@ -28,6 +28,8 @@
 - A fragment of several words has to start words of the name in the same order. Apostrophes are
   dropped, and other punctuation separates words.
 - An entry that's all digits is a ballot number, and never part of a name.
+- An entry with a control code in it, such as an arrow key sends, or with U+FFFD, fits nobody. A tab
+  is just a space.
 - One candidate twice at the same rank counts once, and never stops the count. The extra is announced.
 - Empty ranks before the first mark are skipped ranks. Those after the last mark are dropped.
 - A skipped rank uses up one of the contest's ranks. A tie uses one, however many are in it.

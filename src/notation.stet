@@ -28,6 +28,13 @@ pub fn split(line: Str) -> Entries {
 
 pub fn is_number(text: Str) -> Bool { text.size > 0 and text.bytes.all(byte => byte.is_digit()) }
 
+// The down arrow sends ESC [ B, which mustn't pass for a b with some punctuation. U+FFFD stands for
+// a letter that was lost.
+fn has_stray_code(text: Str) -> Bool {
+  text.char_list()
+    .any(c => c is '\u{0}'..='\u{1f}' | '\u{7f}'..='\u{9f}' | '\u{fffd}' and not c.is_space())
+}
+
 // The entries are all ballot numbers, or 0.
 spec fn are_numbers(candidates: [Name], entries: [Text]) -> Bool {
   every entry in entries {
@@ -43,9 +50,12 @@ spec fn numbered_marks(entries: [Text]) -> [Int] {
 pub fn identify(candidates: [Name], entry: Str) -> Candidate? fails Doubt {
   spec typed = unicode.trim(entry)
   spec fragment = names.words_of(typed)
+  spec is_plain = every c in typed.char_list() {
+    Int(c) is not 0..=8 | 0x0e..=0x1f | 0x7f..=0x84 | 0x86..=0x9f | 0xfffd
+  }
 
   // A fragment stands for a candidate exactly when it fits that candidate and no other.
-  claim if typed.size > 0 and not is_number(typed) {
+  claim if typed.size > 0 and not is_number(typed) and is_plain {
     every i in 0..candidates.size {
       (succeeds and result is some(chosen) and chosen == i + 1)
         == every j in 0..candidates.size { names.fits(fragment, candidates[j].words) == (j == i) }
@@ -53,11 +63,7 @@ pub fn identify(candidates: [Name], entry: Str) -> Candidate? fails Doubt {
   }
 
   // What a key such as an arrow sends is never taken for a name, and nor is a garbled letter.
-  claim if succeeds and result is not none and not is_number(typed) {
-    every c in typed.char_list() {
-      Int(c) is not 0..=8 | 0x0e..=0x1f | 0x7f..=0x84 | 0x86..=0x9f | 0xfffd
-    }
-  }
+  claim if succeeds and result is not none and not is_number(typed) { is_plain }
 
   claim if entry.parse_digits(10) is some(number) and number <= candidates.size {
     succeeds and result == Candidate.of(number)
@@ -79,6 +85,7 @@ pub fn identify(candidates: [Name], entry: Str) -> Candidate? fails Doubt {
     return Candidate.of(number)
   }
 
+  if has_stray_code(text) { fail Doubt.no_such_name }
   found = names.matches(candidates, names.words_of(text))
   if found.is_empty() { fail Doubt.no_such_name }
   if found.size > 1 {
