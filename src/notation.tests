@@ -39,6 +39,13 @@ test "digits are a ballot number, and never a name" {
   expect read(each("7", "99999999999999999999")) fails Question { doubt: :no_such_number, .. }
 }
 
+test "a number with a slip in it isn't taken for the digits in a name" {
+  options = ["Option 3", "Plan 2030", "No change"].map(name => Name(name))
+  expect identify(options, each("3.", "#2", "-3", "\u{ff12}", "3\u{200b}")) fails :no_such_name
+  expect identify(options, "3") == some(3)
+  expect identify(options, "opt 3") == some(1)
+}
+
 test "other separators and signs aren't guessed at" {
   expect read(each("1 2", "1,2", "mar<ben", "lee kim", "-1", "+1", "?")) fails Question {
     doubt: :no_such_name,
