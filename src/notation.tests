@@ -1,4 +1,5 @@
 import ./counting { Rules }
+import ./samples
 
 fn roster() -> List<Name> {
   ["Maria Okafor", "Ben Tran", "Lee Novak", "Dana Kim", "Daniel Ruiz", "Agent 7"].map(
@@ -44,6 +45,22 @@ test "a number with a slip in it isn't taken for the digits in a name" {
   expect identify(options, each("3.", "#2", "-3", "\u{ff12}", "3\u{200b}")) fails :no_such_name
   expect identify(options, "3") == some(3)
   expect identify(options, "opt 3") == some(1)
+}
+
+fn meaning(candidates: [Name], entry: Str) -> Text {
+  mark = identify(candidates, entry) catch doubt { return "{doubt}" }
+  "{mark else 0}"
+}
+
+test "what an entry with no letter means never depends on the names" {
+  with_digits = [Name("Plan 2"), Name("Plan 10 3 4 \u{662}")]
+  without = [Name("Ann"), Name("Bo")]
+  for c in samples.all_chars() {
+    if unicode.nfkc("{c}").char_list().any(part => unicode.is_letter(part)) { continue }
+    for entry in ["{c}", "2{c}", "{c}2", "3{c}4"] {
+      expect (entry, meaning(with_digits, entry)) == (entry, meaning(without, entry))
+    }
+  }
 }
 
 test "other separators and signs aren't guessed at" {

@@ -1,4 +1,5 @@
-// Contests that several modules' tests share.
+// Samples that several modules' tests share.
+import unicode
 import ./contest { Contest }
 import ./counting { Rules }
 import ./names { Name }
@@ -9,4 +10,17 @@ pub const lenient = Rules { ties: :allow, gaps: :ignore, repeats: :ignore }
 pub fn mayor(rules: Rules = lenient) -> Contest {
   people = ["Maria Okafor", "Ben Tran", "Lee Novak", "Dana Kim", "Daniel Ruiz"]
   Contest { title: "Mayor", rules, candidates: people.map(name => Name(name)) }
+}
+
+// Every character that Unicode defines, less the rare ideographs, which are all alike here.
+pub fn all_chars() -> List<Char> {
+  var chars = List<Char>()
+  for (first, last) in [(0, 0x1ffff), (0xe0000, 0xe01ff)] {
+    for code in first..=last {
+      c = Char.of(u32(code)) else continue
+      if unicode.category(c) is not :unassigned | :private_use { chars.push(c) }
+    }
+  }
+
+  chars
 }
