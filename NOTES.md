@@ -27,7 +27,8 @@
 - A fragment is asked about even if all but one of its candidates are already ranked.
 - A fragment of several words has to start words of the name in the same order. Apostrophes are
   dropped, and other punctuation separates words.
-- An entry that's all digits is a ballot number, and never part of a name.
+- An entry of just the digits 0 to 9 is a ballot number. Any other entry with no letter, such as
+  `3.`, fits nobody, even if a name has those digits.
 - An entry with a control code in it, such as an arrow key sends, or with U+FFFD, fits nobody. A tab
   is just a space.
 - One candidate twice at the same rank counts once, and never stops the count. The extra is announced.

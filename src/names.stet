@@ -26,14 +26,15 @@ pub fn words_of(text: Str) -> Words {
 }
 
 // Each word of the fragment has to start a word of the name, in order. A whole name gets no
-// preference, since someone who types "lee" may be on the way to Leena.
+// preference, since someone who types "lee" may be on the way to Leena. A fragment needs a
+// letter, since "3." is likelier to be a slip for ballot number 3 than to mean Option 3.
 pub fn fits(fragment: Words, name: Words) -> Bool {
   var matched = 0
   for word in name {
     if fragment.get(matched) is some(start) and word.starts_with(start) { matched += 1 }
   }
 
-  matched > 0 and matched == fragment.size
+  matched == fragment.size and fragment.any(word => word.chars.any(c => unicode.is_letter(c)))
 }
 
 // Returns everyone that the fragment fits, in ballot order.
