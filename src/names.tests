@@ -30,6 +30,14 @@ test "accents and apostrophes neither hide a name nor choose between two" {
   expect found(["Łukasz Weiß"], "luk weiss") == [1]
 }
 
+test "how a name happens to be encoded doesn't choose between two" {
+  apostrophe = each("`", "\u{b4}", "\u{2bf}")
+  expect found(["Zoe O{apostrophe}Brien", "Pat Obregon"], "o'br") == [1, 2]
+  expect found(["Zoe O'Brien", "Oscar Brien"], "o{apostrophe}brien") == [1]
+  expect found(["Mari\u{200b}anne Fox", "Maria Okafor"], "maria") == [1, 2]
+  expect found(["\u{a7aa}ana", "\u{266}anu"], "\u{266}an") == [1, 2]
+}
+
 test "other scripts work too" {
   names = ["Οδυσσέας", "किरण राव", "कमल", "王小明"]
   expect found(names, "ΟΔΥΣ") == [1]
