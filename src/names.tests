@@ -1,3 +1,5 @@
+import ./samples
+
 fn found(names: [Str], fragment: Str) -> List<Candidate> {
   matches(names.map(name => Name(name)), words_of(fragment))
 }
@@ -36,6 +38,29 @@ test "how a name happens to be encoded doesn't choose between two" {
   expect found(["Zoe O'Brien", "Oscar Brien"], "o{apostrophe}brien") == [1]
   expect found(["Mari\u{200b}anne Fox", "Maria Okafor"], "maria") == [1, 2]
   expect found(["\u{a7aa}ana", "\u{266}anu"], "\u{266}an") == [1, 2]
+}
+
+fn words_around(middle: Str) -> Words { words_of("x{middle}y") }
+
+test "case never changes a name's words, in any script" {
+  for letter in samples.all_chars().filter(c => unicode.is_letter(c)) {
+    expect words_around("{unicode.upper_char(letter)}") == words_around("{letter}")
+    expect words_around("{unicode.lower_char(letter)}") == words_around("{letter}")
+  }
+}
+
+test "no invisible character changes a name's words" {
+  invisible = samples.all_chars().filter(c => unicode.is_default_ignorable(c))
+  expect invisible.filter(c => words_around("{c}") != ["xy"]) == []
+}
+
+// The accent keys, quotation marks, primes and modifier letters that get used for an apostrophe.
+const like_apostrophes = "'`\u{b4}\u{2018}\u{2019}\u{201b}\u{2032}\u{2035}\u{ff07}\u{ff40}"
+  + "\u{2b9}\u{2bb}\u{2bc}\u{2bd}\u{2be}\u{2bf}\u{2c8}\u{2ca}\u{2cb}\u{a78b}\u{a78c}"
+  + "\u{374}\u{384}\u{1fbd}\u{1fbf}\u{1fef}\u{1ffd}\u{55a}\u{5f3}"
+
+test "no form of apostrophe changes a name's words" {
+  expect like_apostrophes.char_list().filter(c => words_around("{c}") != ["xy"]) == []
 }
 
 test "other scripts work too" {
