@@ -25,8 +25,8 @@
 ## Other rules that a user would notice
 - A whole name gets no preference: `lee` is asked about if there's both a Lee and a Leena.
 - A fragment is asked about even if all but one of its candidates are already ranked.
-- A fragment of several words has to start words of the name in the same order. Apostrophes are
-  dropped, and other punctuation separates words.
+- A fragment of several words has to start words of the name in the same order. Apostrophes, what
+  looks like one, and invisible characters are dropped. Other punctuation separates words.
 - An entry of just the digits 0 to 9 is a ballot number. Any other entry with no letter, such as
   `3.`, fits nobody, even if a name has those digits.
 - An entry with a control code in it, such as an arrow key sends, or with U+FFFD, fits nobody. A tab

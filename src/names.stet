@@ -16,9 +16,26 @@ fn is_part_of_word(c: Char) -> Bool {
     or unicode.category(c) is :nonspacing_mark | :spacing_mark
 }
 
-// An apostrophe doesn't end a word, so that "obrien" fits O'Brien.
+// Keyboards, word processors and alphabets each have their own.
+fn is_apostrophe(c: Char) -> Bool {
+  c is '\'' | '\u{ff07}' | '\u{2018}' | '\u{2019}' | '\u{201b}'  // quotation marks
+    or c is '`' | '\u{ff40}' | '\u{b4}' | '\u{2032}' | '\u{2035}'  // accents and primes
+    or c is '\u{2b9}' | '\u{2bb}'..='\u{2bf}' | '\u{a78b}' | '\u{a78c}'  // letters
+    or c is '\u{2c8}' | '\u{2ca}' | '\u{2cb}'  // stress and tone
+    or c is '\u{374}' | '\u{384}' | '\u{1fbd}' | '\u{1fbf}' | '\u{1fef}' | '\u{1ffd}'  // Greek
+    or c is '\u{55a}' | '\u{5f3}'  // Armenian, Hebrew
+}
+
+// An apostrophe or an invisible character doesn't end a word, so that "obrien" fits O'Brien. They
+// go first, since NFKC would turn an accent that stands alone into a space.
 pub fn words_of(text: Str) -> Words {
-  folded = text_search.fold(unicode.nfkc(text)).replace("'", "")
+  var spelled = ""
+  for c in text.chars {
+    if not is_apostrophe(c) and not unicode.is_default_ignorable(c) { spelled.push_char(c) }
+  }
+
+  // `text_search.fold` drops accents, but leaves some capitals, and can make new apostrophes.
+  folded = unicode.fold_simple(text_search.fold(unicode.nfkc(spelled))).replace("'", "")
   unicode
     .split_where(folded, c => not is_part_of_word(c))
     .filter(word => not word.is_empty())
