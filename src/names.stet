@@ -42,16 +42,34 @@ pub fn words_of(text: Str) -> Words {
     .map(word => "{word}")
 }
 
+fn has_letter(words: Words) -> Bool { words.any(word => word.chars.any(c => unicode.is_letter(c))) }
+
 // Each word of the fragment has to start a word of the name, in order. A whole name gets no
 // preference, since someone who types "lee" may be on the way to Leena. A fragment needs a
 // letter, since "3." is likelier to be a slip for ballot number 3 than to mean Option 3.
 pub fn fits(fragment: Words, name: Words) -> Bool {
+  // A fragment of one word fits wherever in the name that word starts.
+  claim if fragment.size == 1 and has_letter(fragment) {
+    result == any word in name { word.starts_with(fragment[0]) }
+  }
+
+  // No word of a fragment is left out to make it fit.
+  claim if result {
+    fragment.size <= name.size and every start in fragment {
+      any word in name { word.starts_with(start) }
+    }
+  }
+
   var matched = 0
   for word in name {
+    invariant matched <= fragment.size and every i in 0..matched {
+      any fitting in name { fitting.starts_with(fragment[i]) }
+    }
+
     if fragment.get(matched) is some(start) and word.starts_with(start) { matched += 1 }
   }
 
-  matched == fragment.size and fragment.any(word => word.chars.any(c => unicode.is_letter(c)))
+  matched == fragment.size and has_letter(fragment)
 }
 
 // Returns everyone that the fragment fits, in ballot order.

@@ -50,12 +50,13 @@ spec fn numbered_marks(entries: [Text]) -> [Int] {
 pub fn identify(candidates: [Name], entry: Str) -> Candidate? fails Doubt {
   spec typed = unicode.trim(entry)
   spec fragment = names.words_of(typed)
+  spec is_digits = typed.size > 0 and every byte in typed.bytes { byte.is_digit() }
   spec is_plain = every c in typed.char_list() {
     Int(c) is not 0..=8 | 0x0e..=0x1f | 0x7f..=0x84 | 0x86..=0x9f | 0xfffd
   }
 
   // A fragment stands for a candidate exactly when it fits that candidate and no other.
-  claim if typed.size > 0 and not is_number(typed) and is_plain {
+  claim if typed.size > 0 and not is_digits and is_plain {
     every i in 0..candidates.size {
       (succeeds and result is some(chosen) and chosen == i + 1)
         == every j in 0..candidates.size { names.fits(fragment, candidates[j].words) == (j == i) }
@@ -63,10 +64,28 @@ pub fn identify(candidates: [Name], entry: Str) -> Candidate? fails Doubt {
   }
 
   // What a key such as an arrow sends is never taken for a name, and nor is a garbled letter.
-  claim if succeeds and result is not none and not is_number(typed) { is_plain }
+  claim if succeeds and result is not none and not is_digits { is_plain }
 
-  claim if entry.parse_digits(10) is some(number) and number <= candidates.size {
+  // A number means that ballot number, with or without spaces around it, and a blank means nobody.
+  claim if typed.parse_digits(10) is some(number) and number <= candidates.size {
     succeeds and result == Candidate.of(number)
+  }
+
+  claim if typed.size == 0 { succeeds and result is none }
+
+  // A number that's too high is asked about, and a question offers just those whom the entry fits.
+  claim (fails :no_such_number)
+    == (is_digits and not (typed.parse_digits(10) is some(number) and number <= candidates.size))
+  claim if fails :several(offered) {
+    offered.size > 1
+      and (every candidate in offered { candidate <= candidates.size })
+      and every i in 0..candidates.size {
+        offered.has(i + 1) == names.fits(fragment, candidates[i].words)
+      }
+  }
+
+  claim if fails :no_such_name and is_plain {
+    every name in candidates { not names.fits(fragment, name.words) }
   }
 
   claim if succeeds {
