@@ -52,6 +52,35 @@ test "read repeats the readback, or the open question" {
   expect reply(["read"])[0] == "You have no ranking yet."
 }
 
+test "list, help and rules tell of the contest in the file, under every set of rules" {
+  (ties, on_ties) = each(
+    ("allow", "Ties are allowed, and the tied candidates share a choice."),
+    (
+      "ignore",
+      "A tie is passed over. Nobody in it counts at that rank, but later ranks still count.",
+    ),
+    ("stop", "Counting stops at a tie. Nobody in it or after it counts."),
+  )
+  (gaps, on_gaps) = each(
+    ("ignore", "A skipped rank is passed over, and later choices move up."),
+    ("stop", "Counting stops at a skipped rank. Nobody after it counts."),
+    ("stop at two", "One skipped rank is passed over, but counting stops at two in a row."),
+  )
+  (repeats, on_repeats) = each(
+    (
+      "ignore",
+      "A candidate counts only once. A repeat is passed over, and later ranks still count.",
+    ),
+    ("stop", "Counting stops at a rank that repeats a candidate. Nobody in it or after it counts."),
+  )
+  file = "contest: Chair\nties: {ties}\nskipped ranks: {gaps}\nrepeats: {repeats}\nranks: 1\n"
+  var session = Session(contest.parse(file + "candidate: Ann\n"))
+
+  expect session.respond("rules") == ["You may use up to 1 rank.", on_ties, on_gaps, on_repeats]
+  expect session.respond("list") == ["This contest has 1 candidate.", "Number 1 is Ann."]
+  expect session.respond("help") == guide.help()
+}
+
 test "undo goes back one change at a time" {
   expect reply(["1>2", "3", "3", "undo"]) == ["Undone."] + reply(["1>2"])
   expect reply(["1>2", "3", "undo", "undo"])[1] == "You have no ranking yet."
