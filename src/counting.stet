@@ -351,6 +351,7 @@ pub fn count(rules: Rules, ballot: Ballot) -> Count {
       none => gets_through(rules, ballot, index)
     }
 
+    // Each rank so far has the outcome that the rules call for.
     invariant every i in 0..index { follows_rules(rules, ballot, i, outcomes[i]) }
 
     // A clean ballot never stops the count, and is copied rank by rank.

@@ -180,9 +180,6 @@ proof fn unused_ranks_hold_nobody(
   require notation.is_used_part(used, whole)
 
   claim others(used, candidate) == others(whole, candidate) and gaps(used) <= gaps(whole)
-
-  unused = whole[used.size..]
-  prove others(unused, candidate).size == 0
 }
 
 proof fn inserting_leaves_the_others(rest: [List<Candidate>], at: Int, candidate: Candidate) {
@@ -192,7 +189,6 @@ proof fn inserting_leaves_the_others(rest: [List<Candidate>], at: Int, candidate
   claim others(inserted, candidate) == others(rest, candidate) and gaps(inserted) == gaps(rest)
 
   prove rest == rest[..at] + rest[at..]
-  ranks_add_up(rest[..at] + [[candidate]], rest[at..], candidate)
 }
 
 // Taking a candidate out or moving one never loses, reorders or ties anyone else, and never opens a

@@ -135,5 +135,4 @@ pub proof fn typed_back_line_reads_the_same(
   notation.normalized_line_reads_back(earlier.contest.candidates, earlier.contest.rules, ballot)
   notation.normalized_line_is_numeric(ranking)
   prove unicode.trim(line) == line
-  prove line.lower_ascii()[0].is_digit()
 }
