@@ -10,7 +10,19 @@
 - **Is a candidate a repeat if the earlier mark didn't count?** No. Where ties are ignored,
   `mar=lee>mar` counts for Maria.
 - **Does rule 3 cover a line typed while a question is open?** A lone number then answers the
-  question, even if it's also a normalized line such as `5`. After `undo`, it's a ranking again.
+  question, even if it's also a normalized line: `1>dan` and then `5` gives `1>5`. After `undo`, it's
+  a ranking again. Printing such lines as `5>` would remove the exception, but is odder to hear.
+- **Should a tie answer a question?** `mar>dan>lee` and then `4=5` is a new ranking without Maria and
+  Lee, since `4=5` is a normalized line. Taking it as the answer would be a second exception to rule 3.
+- **Should punctuation in a name, which a listener can't hear, decide who fits?** It does: `maryann`
+  fits Maryanne but not Mary-Ann, and `brie` fits Brie but not O'Brien, so neither is asked about.
+  Trying each name both joined and split would ask about those, and also about `b` for Ben and O'Brien.
+- **Should a wrong separator always be asked about?** Punctuation in an entry counts as a space, so
+  `lee,kim` or `lee<kim` is read back as one choice if there's a Lee Kim. Otherwise it's asked about.
+  The alternative is to ask about any punctuation that isn't in the name.
+- **Should a script be told that its last line was refused?** After a refused correction or a line that
+  isn't UTF-8, the farewell gives the line of the ranking that still stands, and the exit code is 0.
+  The alternative is no line and exit code 1, as after an unanswered question.
 
 ## Rules that must always hold
 1. A name fragment that fits two candidates is never guessed.
@@ -37,6 +49,7 @@
 - A rank whose tie or repeat was passed over isn't a skipped rank.
 - Everything after a stop is given that stop as its reason.
 - Command words win over names: `read` alone is the command, and `read>` ranks a candidate Reade.
+  `add fox>ben` is refused as a correction, even if there's an Addison Fox.
 - Corrections apply to the ranking as typed, including what wouldn't count.
 - `remove`, `put`, `swap` and `change` with a name affect every mark for that candidate. A rank that
   `remove` or `put` empties is closed up. `put` gives the rank that the candidate has afterward.

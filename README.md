@@ -40,6 +40,9 @@ last thing printed, so a script can write:
 
     echo 'mar>>ben>mar' | out/readback examples/willow-creek.txt | tail -n 1
 
+That line starts with `Normalized line: ` unless there's no ranking or a question is open. A line that
+was refused leaves the ranking before it in place.
+
 The exit code is 1 if a question was left unanswered, 2 for a wrong command line or contest file, and
 3 if input or output failed.
 
@@ -60,8 +63,13 @@ With `stop`, nothing counts at that rank or after it.
 These are proved for every contest and every typed line. Each says where its proof stops.
 
 - **Names.** In a ranking, an answer or a correction, a fragment is taken for a candidate exactly when
-  it fits that candidate and no other. If any entry isn't understood, there's no new ballot. What
-  "fits" means, with case and accents, is only tested, and so is the wording of a question.
+  it fits that candidate and no other, and has no stray control code such as an arrow key sends. A
+  number means that ballot number, or is asked about if it's too high. The candidates found for a
+  question are just those that the entry fits. If any entry isn't understood, there's no new ballot.
+  A one-word fragment with a letter fits just the names that have a word starting with it, and each
+  word of a longer one has to start a word of the name. The rest of "fits" is only tested: the order
+  of words, what a letter is, and how text becomes words, with case, accents, apostrophes and
+  invisible characters. So is the wording of a question.
 - **Counting.** A mark counts exactly when the rules say that it does. Counting stops at the first
   rank where they say it must, and nothing counts there or after it. The effective ranking has only
   candidates who were ranked, each once and in the voter's order, with no forbidden tie and no more

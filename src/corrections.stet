@@ -17,7 +17,7 @@ pub table Verb | usage: Str {
 // The words don't have the verb's form.
 pub data Misuse {}
 
-// Returns none for a ranking, even one that starts with a fragment such as the "add" of Addison.
+// Returns none for a ranking, even one whose first entry is just the "add" of Addison.
 pub fn split_verb(line: Str) -> (Verb, List<Text>)? {
   // A normalized line starts with a digit, and must never be taken for a correction.
   claim if line.size > 0 and line[0].is_digit() { result is none }
