@@ -1,33 +1,18 @@
 # Notes
 
 ## Open questions
-- **Which rules may a contest choose from?** The spec names ties, skipped ranks and repeats, but no
-  options. Ties may be allowed, ignored or stop the count. Skipped ranks may be ignored, or stop it
-  at one or at two in a row. Repeats may be ignored or stop it. The office should compare these with
-  the election that its voters are practicing for.
-- **Is `mar>mar=lee` a tie or a repeat?** It's judged as a tie first, since a paper ballot would have
-  two marks in that rank. The repeat rule sees the rank only if ties are allowed.
-- **Is a candidate a repeat if the earlier mark didn't count?** No. Where ties are ignored,
-  `mar=lee>mar` counts for Maria.
-- **Does rule 3 cover a line typed while a question is open?** A lone number then answers the
-  question, even if it's also a normalized line: `1>dan` and then `5` gives `1>5`. After `undo`, it's
-  a ranking again. Printing such lines as `5>` would remove the exception, but is odder to hear.
-- **Should a tie answer a question?** `mar>dan>lee` and then `4=5` is a new ranking without Maria and
-  Lee, since `4=5` is a normalized line. Taking it as the answer would be a second exception to rule 3.
 - **Should punctuation in a name, which a listener can't hear, decide who fits?** It does: `maryann`
   fits Maryanne but not Mary-Ann, and `brie` fits Brie but not O'Brien, so neither is asked about.
   Trying each name both joined and split would ask about those, and also about `b` for Ben and O'Brien.
 - **Should a wrong separator always be asked about?** Punctuation in an entry counts as a space, so
   `lee,kim` or `lee<kim` is read back as one choice if there's a Lee Kim. Otherwise it's asked about.
   The alternative is to ask about any punctuation that isn't in the name.
-- **Should a script be told that its last line was refused?** After a refused correction or a line that
-  isn't UTF-8, the farewell gives the line of the ranking that still stands, and the exit code is 0.
-  The alternative is no line and exit code 1, as after an unanswered question.
 
 ## Rules that must always hold
 1. A name fragment that fits two candidates is never guessed.
 2. Every choice of mine that would not count is announced, along with the reason.
-3. The normalized line always reads back as the same effective ranking.
+3. The normalized line always reads back as the same effective ranking. The only exception is a lone
+   number typed while a question is open, which answers it: `1>dan` and then `5` gives `1>5`.
 4. What I hear is what the contest's rules would count: nobody I didn't rank, nobody twice, and
    nobody out of my order.
 5. A correction changes only what I asked for, and one that isn't understood changes nothing.
@@ -43,6 +28,11 @@
   `3.`, fits nobody, even if a name has those digits.
 - An entry with a control code in it, such as an arrow key sends, or with U+FFFD, fits nobody. A tab
   is just a space.
+- A contest chooses from just the options for ties, skipped ranks and repeats that README.md lists.
+- A rank is judged as a tie before it's judged as a repeat, so the repeat rule sees the second rank of
+  `mar>mar=lee` only if ties are allowed.
+- A candidate whose earlier mark didn't count is no repeat. Where ties are ignored, `mar=lee>mar`
+  counts for Maria.
 - One candidate twice at the same rank counts once, and never stops the count. The extra is announced.
 - Empty ranks before the first mark are skipped ranks. Those after the last mark are dropped.
 - A skipped rank uses up one of the contest's ranks. A tie uses one, however many are in it.
@@ -55,4 +45,8 @@
   `remove` or `put` empties is closed up. `put` gives the rank that the candidate has afterward.
 - A correction with an unclear name is refused, and isn't asked about. So is one that's typed while a
   question is open, or that has its `to`, `at` or `and` twice.
+- While a question is open, a line with `=` and no `>` that's taken as a ranking replaces the whole
+  ranking. Its reply begins "A tie cannot answer a question, so this is a new ranking."
 - A blank line gets no reply, and a line that isn't UTF-8 is refused.
+- After a refused correction or a line that isn't UTF-8, the earlier ranking stands, and the farewell
+  gives its line with exit code 0.
