@@ -1,5 +1,6 @@
 // These tests run the real main on a simulated machine.
 import server/scenarios { CommandResult, becomes_true, run_command, start_command }
+import ./samples
 
 const example: [u8] = embed "../examples/willow-creek.txt"
 
@@ -7,7 +8,11 @@ fn with_tool(scene: fn()) {
   scenarios.run(
     main,
     autostart: false,
-    files: [("mayor", example.utf8_lossy()), ("bad", "ties: maybe\nBob")],
+    files: [
+      ("mayor", example.utf8_lossy()),
+      ("board", samples.board_file),
+      ("bad", "ties: maybe\nBob"),
+    ],
     scene,
   )
 }
@@ -77,4 +82,85 @@ test "a reply that can't be written exits with 3" with scenarios {
     process.type_text("1\n")
     expect process.wait_for_exit(1s) == 3
   })
+}
+
+// Types `input` in the board's contest, and expects just these lines after the greeting.
+fn check_board(input: Str, heard: [Str], exit_code: u8 = 0) {
+  stdout = """
+    This is a practice ballot for Library Board.
+    Type names or ballot numbers, best first, with a greater-than sign between them.
+    Type list for the candidates, help for more, or done to finish.
+    {heard.join("\n")}
+
+    """
+  with_tool(() => {
+    expect run_command("board", input: input) == CommandResult { exit_code, stdout }
+  })
+}
+
+const who = "Who do you mean? Type a ballot number or a name, 0 for nobody, or undo to cancel."
+const all_count = "Everything you ranked would count."
+const over = "Practice is over. No vote was cast."
+
+test "a name typed without its hyphen is asked about if it sounds like another" with scenarios {
+  heard = [
+    "At rank 1, \"maryann\" fits 2 candidates: Mary-Ann Cole, number 1, and Maryanne Fox, number 2.",
+    who,
+    all_count,
+    "Your first choice is Mary-Ann Cole, number 1.",
+    "Normalized line: 1",
+    over,
+    "Normalized line: 1",
+  ]
+  check_board("maryann\n1\n", heard)
+}
+
+test "a name typed with an extra space is asked about if it sounds like another" with scenarios {
+  heard = [
+    "At rank 1, \"mary ann\" fits 2 candidates: Mary-Ann Cole, number 1, and Maryanne Fox, number 2.",
+    who,
+    all_count,
+    "Your first choice is Maryanne Fox, number 2.",
+    "Your second choice is Brie Adams, number 4.",
+    "Normalized line: 2>4",
+    over,
+    "Normalized line: 2>4",
+  ]
+  check_board("mary ann>brie\nfox\n", heard)
+}
+
+test "spaces don't hide a name, and an apostrophe starts no word" with scenarios {
+  heard = [
+    all_count,
+    "Your first choice is Zoë O'Brien, number 3.",
+    "Your second choice is Ana De La Cruz, number 8.",
+    "Your third choice is Brie Adams, number 4.",
+    "Your fourth choice is Mary-Ann Cole, number 1.",
+    "Normalized line: 3>8>4>1",
+    over,
+    "Normalized line: 3>8>4>1",
+  ]
+  check_board("o brien>delacruz>b>maryanncole\n", heard)
+}
+
+test "a correction finds a name without its spaces, and refuses one that sounds like two"
+    with scenarios {
+  heard = [
+    "At rank 2, \"kim\" fits 2 candidates: Lee Kim, number 5, and Dana Kim, number 7.",
+    who,
+    all_count,
+    "Your first choice is Brie Adams, number 4.",
+    "Your second choice is Dana Kim, number 7.",
+    "Normalized line: 4>7",
+    all_count,
+    "Your first choice is Brie Adams, number 4.",
+    "Your second choice is Dana Kim, number 7.",
+    "Your third choice is Ana De La Cruz, number 8.",
+    "Normalized line: 4>7>8",
+    "Nothing changed.",
+    "\"maryann\" fits 2 candidates: Mary-Ann Cole, number 1, and Maryanne Fox, number 2.",
+    over,
+    "Normalized line: 4>7>8",
+  ]
+  check_board("4>kim\n7\nadd delacruz\nadd maryann\n", heard)
 }

@@ -12,6 +12,23 @@ pub fn mayor(rules: Rules = lenient) -> Contest {
   Contest { title: "Mayor", rules, candidates: people.map(name => Name(name)) }
 }
 
+// A contest file whose names sound alike, share words, or have punctuation.
+pub const board_file = """
+  contest: Library Board
+  ties: allow
+  skipped ranks: ignore
+  repeats: ignore
+  candidate: Mary-Ann Cole
+  candidate: Maryanne Fox
+  candidate: Zoë O'Brien
+  candidate: Brie Adams
+  candidate: Lee Kim
+  candidate: Lee Novak
+  candidate: Dana Kim
+  candidate: Ana De La Cruz
+  candidate: Sam Hill, Jr.
+  """
+
 // Every character that Unicode defines, less the rare ideographs, which are all alike here.
 pub fn all_chars() -> List<Char> {
   var chars = List<Char>()
