@@ -44,10 +44,18 @@ pub fn words_of(text: Str) -> Words {
 
 fn has_letter(words: Words) -> Bool { words.any(word => word.chars.any(c => unicode.is_letter(c))) }
 
+// With no gaps in either, the fragment starts the name from one of the name's words onward.
+spec fn sounds_like(fragment: [Text], name: [Text]) -> Bool {
+  any first in 0..name.size { name[first..].join("").starts_with(fragment.join("")) }
+}
+
 // Each word of the fragment has to start a word of the name, in order. A whole name gets no
 // preference, since someone who types "lee" may be on the way to Leena. A fragment needs a
 // letter, since "3." is likelier to be a slip for ballot number 3 than to mean Option 3.
 pub fn fits(fragment: Words, name: Words) -> Bool {
+  // Where either one has its spaces and hyphens never keeps a fragment from fitting.
+  claim if has_letter(fragment) and sounds_like(fragment, name) { result }
+
   // A fragment of one word fits wherever in the name that word starts.
   claim if fragment.size == 1 and has_letter(fragment) {
     result == any word in name { word.starts_with(fragment[0]) }

@@ -63,6 +63,51 @@ test "what an entry with no letter means never depends on the names" {
   }
 }
 
+table Sound  | text: Str {
+  a          | "a"
+  capital_a  | "A"
+  accented   | "é"
+  b          | "b"
+  digit      | "3"
+  ideograph  | "王"
+  apostrophe | "'"
+  stop       | "."
+  comma      | ","
+}
+
+table Gap  | text: Str {
+  closed   | ""
+  space    | " "
+  hyphen   | "-"
+  wide     | " - "
+  unbroken | "\u{a0}\u{2011}"
+}
+
+// The same sounds, each with its gap in one name, in another name, and as typed.
+type Sounds = List<(Sound, [Gap; 3])>
+
+test "a whole name fits however it's spaced, and is asked about if another sounds the same" (
+  sounds: Sounds,
+  letter_at: u8,
+) {
+  spellings = [0, 1, 2].map(way => {
+    var pieces = sounds.map(((sound, gaps)) => gaps[way].text + sound.text)
+    pieces.insert(Int(letter_at) % (pieces.size + 1), "x")
+    pieces.join("")
+  })
+
+  [one, other, typed] = spellings else panic("there are three")
+  expect identify([Name("Zed"), Name(one)], typed) == some(2)
+  expect identify([Name(one), Name("Zed {other}ne")], typed) fails :several([1, 2])
+}
+
+test "a space or a hyphen beside a letter never hides a name, in any script" {
+  for c in samples.all_chars().filter(c => unicode.is_letter(c)) {
+    expect meaning([Name("x{c}y")], "x {c}-y") == "1"
+    expect meaning([Name("x-{c} y")], "x{c}y") == "1"
+  }
+}
+
 test "other separators and signs aren't guessed at" {
   expect read(each("1 2", "1,2", "mar<ben", "lee kim", "-1", "+1", "?")) fails Question {
     doubt: :no_such_name,
