@@ -1,15 +1,12 @@
 # Notes
 
 ## Open questions
-- **Should punctuation in a name, which a listener can't hear, decide who fits?** It does: `maryann`
-  fits Maryanne but not Mary-Ann, and `brie` fits Brie but not O'Brien, so neither is asked about.
-  Trying each name both joined and split would ask about those, and also about `b` for Ben and O'Brien.
 - **Should a wrong separator always be asked about?** Punctuation in an entry counts as a space, so
   `lee,kim` or `lee<kim` is read back as one choice if there's a Lee Kim. Otherwise it's asked about.
   The alternative is to ask about any punctuation that isn't in the name.
 
 ## Rules that must always hold
-1. A name fragment that fits two candidates is never guessed.
+1. A name fragment that fits two candidates, in either way, is never guessed.
 2. Every choice of mine that would not count is announced, along with the reason.
 3. The normalized line always reads back as the same effective ranking. The only exception is a lone
    number typed while a question is open, which answers it: `1>dan` and then `5` gives `1>5`.
@@ -18,12 +15,17 @@
 5. A correction changes only what I asked for, and one that isn't understood changes nothing.
 6. Everything is said in plain lines of text that a screen reader can speak, with no grid, color or
    control codes.
+7. If I type a candidate's whole name, and it has a letter, it fits that candidate wherever I put or
+   leave out spaces and hyphens.
 
 ## Other rules that a user would notice
 - A whole name gets no preference: `lee` is asked about if there's both a Lee and a Leena.
 - A fragment is asked about even if all but one of its candidates are already ranked.
-- A fragment of several words has to start words of the name in the same order. Apostrophes, what
-  looks like one, and invisible characters are dropped. Other punctuation separates words.
+- A fragment fits a name in either of two ways, and neither is preferred. Its words start words of the
+  name in the same order. Or, with spaces and punctuation left out of both, it starts the name from
+  one of the name's words onward.
+- Apostrophes, what looks like one, and invisible characters are dropped, so `brie` doesn't fit
+  O'Brien. Other punctuation separates words.
 - An entry of just the digits 0 to 9 is a ballot number. Any other entry with no letter, such as
   `3.`, fits nobody, even if a name has those digits.
 - An entry with a control code in it, such as an arrow key sends, or with U+FFFD, fits nobody. A tab

@@ -21,8 +21,9 @@ Typing `put kim at rank 4` next breaks the tie, and the normalized line becomes 
 ## What to type
 A ranking has `>` between ranks and `=` between tied candidates. Nothing, or `0`, skips a rank. A
 candidate is a ballot number, or the start of any word of the name, in any case and with or without
-accents. If an entry fits two candidates or none, you're asked who you mean, and can answer with just
-a number or a name.
+accents. You needn't know where a name has its spaces and hyphens: `delacruz` fits Ana De La Cruz, and
+`maryann` fits both Mary-Ann and Maryanne. If an entry fits two candidates or none, you're asked who
+you mean, and can answer with just a number or a name.
 
 Corrections take names or ballot numbers too:
 
@@ -66,10 +67,11 @@ These are proved for every contest and every typed line. Each says where its pro
   it fits that candidate and no other, and has no stray control code such as an arrow key sends. A
   number means that ballot number, or is asked about if it's too high. The candidates found for a
   question are just those that the entry fits. If any entry isn't understood, there's no new ballot.
-  A one-word fragment with a letter fits just the names that have a word starting with it, and each
-  word of a longer one has to start a word of the name. The rest of "fits" is only tested: the order
-  of words, what a letter is, and how text becomes words, with case, accents, apostrophes and
-  invisible characters. So is the wording of a question.
+  A fragment with a letter fits a name if, with the words of each joined up, it starts the name from
+  one of its words onward. Otherwise it fits only if each of its words starts a word of the name. The
+  rest of "fits" is only tested: fitting several words one by one and in order, what a letter is, and
+  how text becomes words, with case, accents, hyphens, apostrophes and invisible characters. So is the
+  wording of a question.
 - **Counting.** A mark counts exactly when the rules say that it does. Counting stops at the first
   rank where they say it must, and nothing counts there or after it. The effective ranking has only
   candidates who were ranked, each once and in the voter's order, with no forbidden tie and no more

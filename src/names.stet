@@ -4,11 +4,16 @@ import unicode
 import ./counting { Candidate }
 
 // A name or a fragment, as words without case, accents or punctuation.
-pub type Words = List<Text>
+type Words = List<Text>
 
-pub type Name { pub readonly text: Text, pub readonly words: Words }
+// A candidate's name, or a typed fragment of one.
+pub type Name { pub readonly text: Text, words: Words, joined: Text }
+  claim @joined == @words.join("")
 
-pub fn Name.new(text: Str) -> Name { Name { text, words: words_of(text) } }
+pub fn Name.new(text: Str) -> Name {
+  words = words_of(text)
+  Name { text, joined: words.join(""), words }
+}
 
 fn is_part_of_word(c: Char) -> Bool {
   unicode.is_letter(c)
@@ -28,7 +33,7 @@ fn is_apostrophe(c: Char) -> Bool {
 
 // An apostrophe or an invisible character doesn't end a word, so that "obrien" fits O'Brien. They
 // go first, since NFKC would turn an accent that stands alone into a space.
-pub fn words_of(text: Str) -> Words {
+fn words_of(text: Str) -> Words {
   var spelled = ""
   for c in text.chars {
     if not is_apostrophe(c) and not unicode.is_default_ignorable(c) { spelled.push_char(c) }
@@ -49,46 +54,76 @@ spec fn sounds_like(fragment: [Text], name: [Text]) -> Bool {
   any first in 0..name.size { name[first..].join("").starts_with(fragment.join("")) }
 }
 
-// Each word of the fragment has to start a word of the name, in order. A whole name gets no
-// preference, since someone who types "lee" may be on the way to Leena. A fragment needs a
-// letter, since "3." is likelier to be a slip for ballot number 3 than to mean Option 3.
-pub fn fits(fragment: Words, name: Words) -> Bool {
+proof fn joins_from_the_front(words: [Text]) {
+  require words.size > 0
+  decreases words.size
+
+  claim words.join("") == words[0] + words[1..].join("")
+
+  if words.size > 1 { joins_from_the_front(words[..words.size - 1]) }
+}
+
+fn starts_joined(fragment: Name, name: Name) -> Bool {
+  claim result == sounds_like(fragment.words, name.words)
+
+  var rest = name.joined.bytes
+  for at, word in name.words {
+    invariant rest == name.words[at..].join("")
+    invariant every first in 0..at {
+      not name.words[first..].join("").starts_with(fragment.joined)
+    }
+
+    if rest.starts_with(fragment.joined) { return true }
+    proof joins_from_the_front(name.words[at..])
+    rest = rest[word.size..]
+  }
+
+  false
+}
+
+// Either each word of the fragment starts a word of the name, in order, or the fragment sounds like
+// the name, since a listener can't hear a space or a hyphen. Neither way is preferred, and nor is a
+// whole name, since someone who types "lee" may be on the way to Leena. A fragment needs a letter,
+// since "3." is likelier to be a slip for ballot number 3 than to mean Option 3.
+pub fn fits(fragment: Name, name: Name) -> Bool {
   // Where either one has its spaces and hyphens never keeps a fragment from fitting.
-  claim if has_letter(fragment) and sounds_like(fragment, name) { result }
+  claim if has_letter(fragment.words) and sounds_like(fragment.words, name.words) { result }
 
   // A fragment of one word fits wherever in the name that word starts.
-  claim if fragment.size == 1 and has_letter(fragment) {
-    result == any word in name { word.starts_with(fragment[0]) }
+  claim if fragment.words.size == 1 and has_letter(fragment.words) {
+    result
+      == (sounds_like(fragment.words, name.words)
+        or any word in name.words { word.starts_with(fragment.words[0]) })
   }
 
   // No word of a fragment is left out to make it fit.
-  claim if result {
-    fragment.size <= name.size and every start in fragment {
-      any word in name { word.starts_with(start) }
+  claim if result and not sounds_like(fragment.words, name.words) {
+    fragment.words.size <= name.words.size and every start in fragment.words {
+      any word in name.words { word.starts_with(start) }
     }
   }
 
   var matched = 0
-  for word in name {
-    invariant matched <= fragment.size and every i in 0..matched {
-      any fitting in name { fitting.starts_with(fragment[i]) }
+  for word in name.words {
+    invariant matched <= fragment.words.size and every i in 0..matched {
+      any fitting in name.words { fitting.starts_with(fragment.words[i]) }
     }
 
-    if fragment.get(matched) is some(start) and word.starts_with(start) { matched += 1 }
+    if fragment.words.get(matched) is some(start) and word.starts_with(start) { matched += 1 }
   }
 
-  matched == fragment.size and has_letter(fragment)
+  (matched == fragment.words.size or starts_joined(fragment, name)) and has_letter(fragment.words)
 }
 
 // Returns everyone that the fragment fits, in ballot order.
-pub fn matches(names: [Name], fragment: Words) -> List<Candidate> {
-  claim every i in 0..names.size { result.has(i + 1) == fits(fragment, names[i].words) }
+pub fn matches(names: [Name], fragment: Name) -> List<Candidate> {
+  claim every i in 0..names.size { result.has(i + 1) == fits(fragment, names[i]) }
   claim every candidate in result { candidate <= names.size }
   claim every i in 1..result.size { result[i - 1] < result[i] }
 
   var found = List<Candidate>()
   for index, name in names {
-    if fits(fragment, name.words) { found.push(index + 1) }
+    if fits(fragment, name) { found.push(index + 1) }
   }
 
   found

@@ -1,7 +1,7 @@
 import ./samples
 
 fn found(names: [Str], fragment: Str) -> List<Candidate> {
-  matches(names.map(name => Name(name)), words_of(fragment))
+  matches(names.map(name => Name(name)), Name(fragment))
 }
 
 test "a fragment is the start of any word of a name" {
@@ -19,6 +19,18 @@ test "several words narrow it down, in order" {
   expect found(names, "ann a") == [4]
   expect found(names, "mary kim") == [1, 2]
   expect found(names, "kim mary") == []
+}
+
+test "a joined fragment may begin at any word, but not inside one or after an apostrophe" {
+  names = ["Ana De La Cruz", "Zoë O'Brien", "Brie Adams"]
+  expect found(names, each("delacruz", "lac", "anad", "dela c", "d e-l.a", "ana cruz")) == [1]
+  expect found(names, each("o brien", "zoeo", "o-b")) == [2]
+  expect found(names, each("b", "brie")) == [3]
+  expect found(names, each("elacruz", "anacruz", "delacruzz", "brien")) == []
+}
+
+test "neither way of fitting is preferred" {
+  expect found(["Ann Lee", "Al Green"], "a l") == [1, 2]
 }
 
 test "a whole name still fits a longer one" {
@@ -74,20 +86,33 @@ test "punctuation alone fits nobody, even a lone candidate" {
   expect found(["Ann"], each("", "?", "-", "'")) == []
 }
 
-type Word = a | ab | abc | b
+type Word = a | ab | abc | b | c
 
 // Tries every way to pair the fragment's words with the name's.
-fn model_fits(fragment: [Text], name: [Text]) -> Bool {
+fn model_fits_by_words(fragment: [Text], name: [Text]) -> Bool {
   if fragment.is_empty() { return true }
   for at, word in name {
-    if word.starts_with(fragment[0]) and model_fits(fragment[1..], name[at + 1..]) { return true }
+    if word.starts_with(fragment[0]) and model_fits_by_words(fragment[1..], name[at + 1..]) {
+      return true
+    }
   }
 
   false
 }
 
-test "taking the first word that fits misses no match" (fragment: [Word; 3], name: [Word; 5]) {
+fn model_fits(fragment: [Text], name: [Text]) -> Bool {
+  for at in 0..name.size {
+    if name[at..].join("").starts_with(fragment.join("")) { return true }
+  }
+
+  model_fits_by_words(fragment, name)
+}
+
+test "a fragment fits just when it does word by word, or joined up" (
+  fragment: [Word; 3],
+  name: [Word; 5],
+) {
   typed = fragment[..each(1..=3)].map(word => "{word.name}")
   full = name.map(word => "{word.name}")
-  expect fits(typed, full) == model_fits(typed, full)
+  expect fits(Name(typed.join(" ")), Name(full.join(" "))) == model_fits(typed, full)
 }

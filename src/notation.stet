@@ -49,7 +49,7 @@ spec fn numbered_marks(entries: [Text]) -> [Int] {
 // Returns the candidate that one entry stands for, or none if it's blank or 0.
 pub fn identify(candidates: [Name], entry: Str) -> Candidate? fails Doubt {
   spec typed = unicode.trim(entry)
-  spec fragment = names.words_of(typed)
+  spec fragment = Name(typed)
   spec is_digits = typed.size > 0 and every byte in typed.bytes { byte.is_digit() }
   spec is_plain = every c in typed.char_list() {
     Int(c) is not 0..=8 | 0x0e..=0x1f | 0x7f..=0x84 | 0x86..=0x9f | 0xfffd
@@ -59,7 +59,7 @@ pub fn identify(candidates: [Name], entry: Str) -> Candidate? fails Doubt {
   claim if typed.size > 0 and not is_digits and is_plain {
     every i in 0..candidates.size {
       (succeeds and result is some(chosen) and chosen == i + 1)
-        == every j in 0..candidates.size { names.fits(fragment, candidates[j].words) == (j == i) }
+        == every j in 0..candidates.size { names.fits(fragment, candidates[j]) == (j == i) }
     }
   }
 
@@ -80,12 +80,12 @@ pub fn identify(candidates: [Name], entry: Str) -> Candidate? fails Doubt {
     offered.size > 1
       and (every candidate in offered { candidate <= candidates.size })
       and every i in 0..candidates.size {
-        offered.has(i + 1) == names.fits(fragment, candidates[i].words)
+        offered.has(i + 1) == names.fits(fragment, candidates[i])
       }
   }
 
   claim if fails :no_such_name and is_plain {
-    every name in candidates { not names.fits(fragment, name.words) }
+    every name in candidates { not names.fits(fragment, name) }
   }
 
   claim if succeeds {
@@ -105,11 +105,11 @@ pub fn identify(candidates: [Name], entry: Str) -> Candidate? fails Doubt {
   }
 
   if has_stray_code(text) { fail Doubt.no_such_name }
-  found = names.matches(candidates, names.words_of(text))
+  found = names.matches(candidates, Name(text))
   if found.is_empty() { fail Doubt.no_such_name }
   if found.size > 1 {
-    prove names.fits(fragment, candidates[found[0] - 1].words)
-    prove names.fits(fragment, candidates[found[1] - 1].words)
+    prove names.fits(fragment, candidates[found[0] - 1])
+    prove names.fits(fragment, candidates[found[1] - 1])
     fail Doubt.several(found)
   }
 
