@@ -164,3 +164,31 @@ test "a correction finds a name without its spaces, and refuses one that sounds 
   ]
   check_board("4>kim\n7\nadd delacruz\nadd maryann\n", heard)
 }
+
+test "two choices with a comma between them aren't taken for one" with scenarios {
+  heard = [
+    "At rank 1, \"lee,kim\" does not start any candidate's name. In a ranking, choices need a greater-than sign between them.",
+    who,
+    over,
+    "Your last ranking was not understood, so there is no normalized line.",
+  ]
+  check_board("lee,kim\n", heard, exit_code: 1)
+}
+
+test "a wrong separator is asked about in an answer too, unless the name has it" with scenarios {
+  heard = [
+    "At rank 2, \"lee<kim\" does not start any candidate's name. In a ranking, choices need a greater-than sign between them.",
+    who,
+    "At rank 2, \"lee;kim\" does not start any candidate's name. In a ranking, choices need a greater-than sign between them.",
+    who,
+    "At rank 2, \"lee/kim\" does not start any candidate's name. In a ranking, choices need a greater-than sign between them.",
+    who,
+    all_count,
+    "Your first choice is Sam Hill, Jr., number 9.",
+    "Your second choice is Lee Kim, number 5.",
+    "Normalized line: 9>5",
+    over,
+    "Normalized line: 9>5",
+  ]
+  check_board("hill, jr>lee<kim\nlee;kim\nlee/kim\nlee kim\n", heard)
+}

@@ -23,6 +23,24 @@ test "a ranking with the wrong separator gets a hint" {
   expect reply([each("1 2 3", "mar,lee")])[0].ends_with("need a greater-than sign between them.")
 }
 
+test "a correction with a wrong separator is refused, with the hint" {
+  entry = "lee{each(",", ";", "/", "<")}kim"
+  var session = Session(contest.parse(samples.board_file))
+  _ = session.respond("5>4")
+  line = each(
+    "add {entry}",
+    "remove {entry}",
+    "put {entry} at rank 2",
+    "swap 4 and {entry}",
+    "change 4 to {entry}",
+    "change rank 2 to 1={entry}",
+  )
+  expect session.respond(line) == [
+    "Nothing changed.",
+    "\"{entry}\" does not start any candidate's name. In a ranking, choices need a greater-than sign between them.",
+  ]
+}
+
 test "the examples in the help are understood" {
   usage = each(Verb.all).usage
   for part in usage.split(':').list()[1..] {
