@@ -15,6 +15,23 @@ pub fn Name.new(text: Str) -> Name {
   Name { text, joined: words.join(""), words }
 }
 
+// The signs that a voter may put between two choices by mistake, in place of a greater-than sign.
+pub type Separator = comma | semicolon | slash | less_than
+
+// Each also has wide, small or upright forms, and some keyboards have only their own script's.
+table separator_for(c: Char) -> Separator? {
+  ',' or '\u{ff0c}' or '\u{fe50}' or '\u{fe10}' or '\u{60c}' => :comma
+  '\u{3001}' or '\u{ff64}' or '\u{fe51}' or '\u{fe11}' => :comma
+  ';' or '\u{ff1b}' or '\u{fe54}' or '\u{fe14}' or '\u{61b}' or '\u{37e}' => :semicolon
+  '/' or '\u{ff0f}' => :slash
+  '<' or '\u{ff1c}' or '\u{fe64}' => :less_than
+  else => none
+}
+
+pub spec fn has_separator(text: Str, separator: Separator) -> Bool {
+  any c in text.char_list() { separator_for(c) == some(separator) }
+}
+
 fn is_part_of_word(c: Char) -> Bool {
   unicode.is_letter(c)
     or unicode.is_digit(c)

@@ -1,7 +1,7 @@
 // Reads and writes lines such as `mar>2>lee=kim`.
 import unicode
 import ./counting { Ballot, Candidate, Rules }
-import ./names { Name }
+import ./names { Name, Separator }
 
 part round_trip
 
@@ -65,6 +65,15 @@ pub fn identify(candidates: [Name], entry: Str) -> Candidate? fails Doubt {
 
   // What a key such as an arrow sends is never taken for a name, and nor is a garbled letter.
   claim if succeeds and result is not none and not is_digits { is_plain }
+
+  // Two names with a wrong separator between them are never taken for a name that lacks it.
+  claim if succeeds and result is some(chosen) and not is_digits {
+    every separator: Separator {
+      if names.has_separator(typed, separator) {
+        names.has_separator(candidates[chosen - 1].text, separator)
+      }
+    }
+  }
 
   // A number means that ballot number, with or without spaces around it, and a blank means nobody.
   claim if typed.parse_digits(10) is some(number) and number <= candidates.size {

@@ -115,6 +115,29 @@ test "other separators and signs aren't guessed at" {
   }
 }
 
+// What a character is with its form dropped, and with the Arabic and ideographic signs as Latin
+// ones.
+fn plain_sign(c: Char) -> Text {
+  unicode.nfkc("{c}").replace("\u{60c}", ",").replace("\u{3001}", ",").replace("\u{61b}", ";")
+}
+
+// Some symbols stand for letters or digits, as the one for a trademark does.
+fn is_spelled(c: Char) -> Bool { unicode.is_letter(c) or unicode.is_digit(c) }
+
+test "a comma, semicolon, slash or less-than sign needs a name that has it, and no other sign does" {
+  signs = [",", ";", "/", "<"]
+  kims = signs.map(sign => Name("Lee{sign} Kim")) + [Name("Lee Kim")]
+  for c in samples.all_chars().filter(c => unicode.is_punctuation_or_symbol(c)) {
+    entry = "lee{c}kim"
+    if signs.find_where(sign => sign == plain_sign(c)) is some(at) {
+      expect (entry, meaning(kims, entry)) == (entry, "{at + 1}")
+      expect meaning([Name("Lee{c}Kim")], "lee{signs[at]}kim") == "1"
+    } else if c != '\u{fffd}' and not plain_sign(c).char_list().any(part => is_spelled(part)) {
+      expect (entry, meaning(kims, entry)) == (entry, "several([1, 2, 3, 4, 5])")
+    }
+  }
+}
+
 test "the normalized line has ballot numbers" {
   expect normalized_line([[1], [2], [3, 4]]) == "1>2>3=4"
   expect normalized_line([]) == "0"
