@@ -1,9 +1,7 @@
 # Notes
 
 ## Open questions
-- **Should a wrong separator always be asked about?** Punctuation in an entry counts as a space, so
-  `lee,kim` or `lee<kim` is read back as one choice if there's a Lee Kim. Otherwise it's asked about.
-  The alternative is to ask about any punctuation that isn't in the name.
+None.
 
 ## Rules that must always hold
 1. A name fragment that fits two candidates, in either way, is never guessed.
@@ -17,6 +15,8 @@
    control codes.
 7. If I type a candidate's whole name, and it has a letter, it fits that candidate wherever I put or
    leave out spaces and hyphens.
+8. Two names with a comma, semicolon, slash or less-than sign between them are never taken for one
+   candidate whose name lacks that sign.
 
 ## Other rules that a user would notice
 - A whole name gets no preference: `lee` is asked about if there's both a Lee and a Leena.
@@ -26,6 +26,9 @@
   one of the name's words onward.
 - Apostrophes, what looks like one, and invisible characters are dropped, so `brie` doesn't fit
   O'Brien. Other punctuation separates words.
+- An entry with a comma, semicolon, slash or less-than sign that fits nobody gets the hint about the
+  greater-than sign, as one with a space does. The wide, small and upright forms of those signs count
+  as the same signs, and so do the Arabic comma and semicolon and the ideographic comma.
 - An entry of just the digits 0 to 9 is a ballot number. Any other entry with no letter, such as
   `3.`, fits nobody, even if a name has those digits.
 - An entry with a control code in it, such as an arrow key sends, or with U+FFFD, fits nobody. A tab

@@ -25,6 +25,11 @@ accents. You needn't know where a name has its spaces and hyphens: `delacruz` fi
 `maryann` fits both Mary-Ann and Maryanne. If an entry fits two candidates or none, you're asked who
 you mean, and can answer with just a number or a name.
 
+An entry with a comma, semicolon, slash or less-than sign fits only a name that has each of those signs
+that the entry has. So `hill, jr` fits Sam Hill, Jr., and `lee,kim` is asked about. Spaces and other
+punctuation aren't caught in that way: if there's a Lee Kim, `lee kim` or `lee.kim` is that one
+candidate, even if you meant two.
+
 Corrections take names or ballot numbers too:
 
 - `add lee` adds a last choice.
@@ -67,11 +72,12 @@ These are proved for every contest and every typed line. Each says where its pro
   it fits that candidate and no other, and has no stray control code such as an arrow key sends. A
   number means that ballot number, or is asked about if it's too high. The candidates found for a
   question are just those that the entry fits. If any entry isn't understood, there's no new ballot.
-  A fragment with a letter fits a name if, with the words of each joined up, it starts the name from
-  one of its words onward. Otherwise it fits only if each of its words starts a word of the name. The
-  rest of "fits" is only tested: fitting several words one by one and in order, what a letter is, and
-  how text becomes words, with case, accents, hyphens, apostrophes and invisible characters. So is the
-  wording of a question.
+  A fragment never fits a name that lacks a comma, semicolon, slash or less-than sign that it has.
+  Apart from that, one with a letter fits if, with the words of each joined up, it starts the name
+  from one of its words onward. Otherwise it fits only if each of its words starts a word of the name.
+  The rest of "fits" is only tested: fitting several words one by one and in order, what a letter is,
+  which characters are those four signs, and how text becomes words, with case, accents, hyphens,
+  apostrophes and invisible characters. So is the wording of a question.
 - **Counting.** A mark counts exactly when the rules say that it does. Counting stops at the first
   rank where they say it must, and nothing counts there or after it. The effective ranking has only
   candidates who were ranked, each once and in the voter's order, with no forbidden tie and no more

@@ -7,12 +7,15 @@ import ./counting { Candidate }
 type Words = List<Text>
 
 // A candidate's name, or a typed fragment of one.
-pub type Name { pub readonly text: Text, words: Words, joined: Text }
+pub type Name { pub readonly text: Text, words: Words, joined: Text, separators: List<Separator> }
   claim @joined == @words.join("")
+  claim every separator: Separator {
+    @separators.has(separator) == has_separator(@text, separator)
+  }
 
 pub fn Name.new(text: Str) -> Name {
   words = words_of(text)
-  Name { text, joined: words.join(""), words }
+  Name { text, joined: words.join(""), words, separators: separators_in(text) }
 }
 
 // The signs that a voter may put between two choices by mistake, in place of a greater-than sign.
@@ -23,13 +26,20 @@ table separator_for(c: Char) -> Separator? {
   ',' or '\u{ff0c}' or '\u{fe50}' or '\u{fe10}' or '\u{60c}' => :comma
   '\u{3001}' or '\u{ff64}' or '\u{fe51}' or '\u{fe11}' => :comma
   ';' or '\u{ff1b}' or '\u{fe54}' or '\u{fe14}' or '\u{61b}' or '\u{37e}' => :semicolon
-  '/' or '\u{ff0f}' => :slash
+  '/' or '\u{ff0f}'               => :slash
   '<' or '\u{ff1c}' or '\u{fe64}' => :less_than
-  else => none
+  else                            => none
 }
 
 pub spec fn has_separator(text: Str, separator: Separator) -> Bool {
   any c in text.char_list() { separator_for(c) == some(separator) }
+}
+
+pub fn separators_in(text: Str) -> List<Separator> {
+  claim every separator: Separator { result.has(separator) == has_separator(text, separator) }
+
+  chars = text.char_list()
+  Separator.all.filter(separator => chars.any(c => separator_for(c) == some(separator)))
 }
 
 fn is_part_of_word(c: Char) -> Bool {
@@ -101,13 +111,20 @@ fn starts_joined(fragment: Name, name: Name) -> Bool {
 // Either each word of the fragment starts a word of the name, in order, or the fragment sounds like
 // the name, since a listener can't hear a space or a hyphen. Neither way is preferred, and nor is a
 // whole name, since someone who types "lee" may be on the way to Leena. A fragment needs a letter,
-// since "3." is likelier to be a slip for ballot number 3 than to mean Option 3.
+// since "3." is likelier to be a slip for ballot number 3 than to mean Option 3. The name needs the
+// fragment's separators, since "lee,kim" is likelier to be two choices than to mean Lee Kim.
 pub fn fits(fragment: Name, name: Name) -> Bool {
+  spec may_fit = has_letter(fragment.words) and every separator: Separator {
+    if has_separator(fragment.text, separator) { has_separator(name.text, separator) }
+  }
+
+  claim if result { may_fit }
+
   // Where either one has its spaces and hyphens never keeps a fragment from fitting.
-  claim if has_letter(fragment.words) and sounds_like(fragment.words, name.words) { result }
+  claim if may_fit and sounds_like(fragment.words, name.words) { result }
 
   // A fragment of one word fits wherever in the name that word starts.
-  claim if fragment.words.size == 1 and has_letter(fragment.words) {
+  claim if fragment.words.size == 1 and may_fit {
     result
       == (sounds_like(fragment.words, name.words)
         or any word in name.words { word.starts_with(fragment.words[0]) })
@@ -129,7 +146,9 @@ pub fn fits(fragment: Name, name: Name) -> Bool {
     if fragment.words.get(matched) is some(start) and word.starts_with(start) { matched += 1 }
   }
 
-  (matched == fragment.words.size or starts_joined(fragment, name)) and has_letter(fragment.words)
+  (matched == fragment.words.size or starts_joined(fragment, name))
+    and has_letter(fragment.words)
+    and fragment.separators.all(separator => name.separators.has(separator))
 }
 
 // Returns everyone that the fragment fits, in ballot order.

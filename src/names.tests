@@ -33,6 +33,14 @@ test "neither way of fitting is preferred" {
   expect found(["Ann Lee", "Al Green"], "a l") == [1, 2]
 }
 
+test "a name needs each of a fragment's separators, anywhere and any number of times" {
+  names = ["Sam Hill, Jr.", "Sam Hill Jr", "Hill/Jones, Jr."]
+  expect found(names, each("hill jr", "hill.jr")) == [1, 2, 3]
+  expect found(names, each("hill, jr", "hill,,jr,")) == [1, 3]
+  expect found(names, "hill/j,jr") == [3]
+  expect found(names, each("sam/hill,jr", "hill;")) == []
+}
+
 test "a whole name still fits a longer one" {
   expect found(["Lee", "Leena"], "Lee") == [1, 2]
   expect found(["Ann Lee", "Ann Lee"], "Ann Lee") == [1, 2]

@@ -121,8 +121,13 @@ fn plain_sign(c: Char) -> Text {
   unicode.nfkc("{c}").replace("\u{60c}", ",").replace("\u{3001}", ",").replace("\u{61b}", ";")
 }
 
-// Some symbols stand for letters or digits, as the one for a trademark does.
-fn is_spelled(c: Char) -> Bool { unicode.is_letter(c) or unicode.is_digit(c) }
+// Some symbols stand for parts of words: letters, digits, or marks such as kana's voicing marks.
+fn is_spelled(c: Char) -> Bool {
+  unicode.is_letter(c)
+    or unicode.is_digit(c)
+    or unicode.category(c) is :spacing_mark
+    or c is '\u{3099}' | '\u{309a}'
+}
 
 test "a comma, semicolon, slash or less-than sign needs a name that has it, and no other sign does" {
   signs = [",", ";", "/", "<"]

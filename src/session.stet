@@ -6,6 +6,7 @@ import ./corrections { Misuse, Verb }
 import ./counting { Ballot }
 import ./editing { Refusal }
 import ./guide
+import ./names
 import ./notation { Doubt, Entries, Question }
 import ./readback
 
@@ -40,7 +41,7 @@ fn explain_doubt(contest: Contest, typed: Str, doubt: Doubt) -> Text {
   quoted = "\"{printf.replace_control_chars(typed)}\""
   match doubt {
     :no_such_number => "{quoted} is not a ballot number. The highest is {contest.candidates.size}."
-    :no_such_name if typed.has(' ') or typed.has(',') => "{quoted} does not start any candidate's name. In a ranking, choices need a greater-than sign between them."
+    :no_such_name if typed.has(' ') or not names.separators_in(typed).is_empty() => "{quoted} does not start any candidate's name. In a ranking, choices need a greater-than sign between them."
     :no_such_name => "{quoted} does not start any candidate's name."
     :several(found) =>
       "{quoted} fits {found.size} candidates: {readback.describe_all(contest, found)}."

@@ -20,7 +20,8 @@ test "an unclear entry gets a question and no readback" {
 }
 
 test "a ranking with the wrong separator gets a hint" {
-  expect reply([each("1 2 3", "mar,lee")])[0].ends_with("need a greater-than sign between them.")
+  expect reply([each("1 2 3", "mar,lee", "1;2", "1/2", "1<2", "mar\u{ff0c}lee")])[0]
+    .ends_with("need a greater-than sign between them.")
 }
 
 test "a correction with a wrong separator is refused, with the hint" {
