@@ -23,7 +23,8 @@ A ranking has `>` between ranks and `=` between tied candidates. Nothing, or `0`
 candidate is a ballot number, or the start of any word of the name, in any case and with or without
 accents. You needn't know where a name has its spaces and hyphens: `delacruz` fits Ana De La Cruz, and
 `maryann` fits both Mary-Ann and Maryanne. If an entry fits two candidates or none, you're asked who
-you mean, and can answer with just a number or a name.
+you mean, and can answer with just a number or a name. A tie such as `4=5` is no answer but a new
+ranking, and you're told so.
 
 An entry with a comma, semicolon, slash or less-than sign fits only a name that has each of those signs
 that the entry has. So `hill, jr` fits Sam Hill, Jr., and `lee,kim` is asked about. Spaces and other
@@ -100,8 +101,10 @@ These are proved for every contest and every typed line. Each says where its pro
   tested, and so is that every well-formed correction is understood.
 - **The conversation.** An answer replaces just the entry that was asked about. `undo` cancels the
   question, or else goes back one ballot, and the other commands change neither. After any change,
-  the reply gives the open question or the readback of the current ballot, if there is one. The main
-  loop passes on each line as it was read, and prints only the greeting, each reply and the farewell.
+  the reply gives the open question or the readback of the current ballot, if there is one. A line
+  with `=` and no `>` that's taken as a ranking while a question is open is first announced as a new
+  ranking. The main loop passes on each line as it was read, and prints only the greeting, each reply
+  and the farewell.
 
 The proofs are about calls that return, so it isn't proved that the program never crashes. Indexes
 and sums that the compiler couldn't prove safe are checked at run time.

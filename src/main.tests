@@ -192,3 +192,39 @@ test "a wrong separator is asked about in an answer too, unless the name has it"
   ]
   check_board("hill, jr>lee<kim\nlee;kim\nlee/kim\nlee kim\n", heard)
 }
+
+test "a tie typed at a question is announced as a new ranking" with scenarios {
+  heard = [
+    "At rank 2, \"kim\" fits 2 candidates: Lee Kim, number 5, and Dana Kim, number 7.",
+    who,
+    "A tie cannot answer a question, so this is a new ranking.",
+    all_count,
+    "Your first choice is a tie between Lee Kim, number 5, and Dana Kim, number 7.",
+    "Normalized line: 5=7",
+    over,
+    "Normalized line: 5=7",
+  ]
+  check_board("fox>kim>brie\n5=7\n", heard)
+}
+
+test "a correction refuses a wrong separator, and a tie at a question may raise another"
+    with scenarios {
+  heard = [
+    all_count,
+    "Your first choice is Brie Adams, number 4.",
+    "Normalized line: 4",
+    "Nothing changed.",
+    "\"lee/kim\" does not start any candidate's name. In a ranking, choices need a greater-than sign between them.",
+    "At rank 1, \"kim\" fits 2 candidates: Lee Kim, number 5, and Dana Kim, number 7.",
+    who,
+    "A tie cannot answer a question, so this is a new ranking.",
+    "At rank 1, \"kim\" fits 2 candidates: Lee Kim, number 5, and Dana Kim, number 7.",
+    who,
+    all_count,
+    "Your first choice is a tie between Maryanne Fox, number 2, and Dana Kim, number 7.",
+    "Normalized line: 2=7",
+    over,
+    "Normalized line: 2=7",
+  ]
+  check_board("4\nadd lee/kim\nkim\nfox=kim\n7\n", heard)
+}

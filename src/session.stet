@@ -145,10 +145,17 @@ fn Session.correct(edit self, verb: Verb, words: [Text]) -> List<Text> {
 }
 
 // A lone name or number answers the open question, if there is one. Anything else is a new ranking.
+// A lone tie could pass for an answer, so the voter is told that it isn't one.
 fn Session.enter_or_answer(edit self, line: Str) -> List<Text> {
-  claim is_ranked_or_answered(old self, self, line) and tells_state(self, result)
+  claim is_ranked_or_answered(old self, self, line) and tells_of_line(old self, self, line, result)
 
-  if not line.has('>') and not line.has('=') and @pending.take() is some(pending) {
+  if not line.has('>') and @pending.take() is some(pending) {
+    if line.has('=') {
+      var sentences: List<Text> = ["A tie cannot answer a question, so this is a new ranking."]
+      sentences.append(@enter(notation.split(line)))
+      return sentences
+    }
+
     Pending { entries, question } = take pending
     var answered = entries
     answered[question.rank_index][question.position] = line

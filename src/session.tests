@@ -65,6 +65,19 @@ test "a whole new ranking drops the question" {
   expect last_sentence(["mar>dan", "2>3", "4"]) == "Normalized line: 4"
 }
 
+const tie_notice = "A tie cannot answer a question, so this is a new ranking."
+
+test "a tie at a question is said to be a new ranking, and then read like any other" {
+  line = each("4=5", "dan = 1", "=", "add =2")
+  expect reply(["mar>dan>lee", line]) == [tie_notice] + reply([line])
+  expect last_sentence(["1>2", "mar>dan", line, "undo"]) == "Normalized line: 1>2"
+}
+
+test "no other line is said to be a new ranking" {
+  expect not reply(["mar>dan", each("4=5>", "1>2", "4", "add 4=5")]).has(tie_notice)
+  expect not reply(["mar>dan", each("4", "undo"), "4=5"]).has(tie_notice)
+}
+
 test "read repeats the readback, or the open question" {
   line = each("1>2", "1>dan")
   expect reply([line, "list", "rules", "help", "", "READ"]) == reply([line])
@@ -207,6 +220,7 @@ fn check_speakable(title: Str, name: Str, typed: Str) {
     "add ann",
     "add x{typed}",
     "ann>1",
+    "ann=1",
     "x{typed}",
     "add 1",
     typed,
@@ -285,12 +299,22 @@ table Token | typed: Str | number: Int? {
 
 type Row = List<Token> where it.size <= 3
 type Rows = List<Row> where it.size <= 5
-type Step = rank(Rows) | lone(Token) | add(Token) | remove_first | undo | read | help
+
+type Step =
+  | rank(Rows)
+  | lone(Token)
+  | tie(Token, Token)
+  | add(Token)
+  | remove_first
+  | undo
+  | read
+  | help
 
 fn typed_for(step: Step) -> Text {
   match step {
     :rank(rows) => rows.map(row => row.map(token => token.typed).join("=")).join(">") + ">"
     :lone(token) => token.typed
+    :tie(one, other) => "{one.typed}={other.typed}"
     :add(token) => "add {token.typed}"
     :remove_first => "remove rank 1"
     :undo => "undo"
@@ -332,6 +356,7 @@ fn Model.take_step(edit self, step: Step) {
       rows[index][at] = token
       @enter(rows)
     }
+    :tie(one, other) => @enter([[one, other]])
     :add(token) => if @unclear is none and Candidate.of(token.number else 0) is some(candidate) {
       @keep(current + [[candidate]])
     }
@@ -345,7 +370,8 @@ test "answers, corrections and undo leave what the model does" (rules: Rules, st
   contest = mayor(rules)
   var session = Session(contest), model = Model {}
   for step in steps {
-    _ = session.respond(typed_for(step))
+    said = session.respond(typed_for(step))
+    expect (said[0] == tie_notice) == (step is :tie(_, _) and model.unclear is not none)
     model.take_step(step)
     expect session.history == model.ballots
 

@@ -65,6 +65,17 @@ spec fn tells_state(session: Session, sentences: [Text]) -> Bool {
   }
 }
 
+// The reply to a ranking or an answer. Only a tie that's typed at a question gets a sentence first.
+spec fn tells_of_line(before: Session, after: Session, line: Str, sentences: [Text]) -> Bool {
+  if before.pending is not none and line.has('=') and not line.has('>') {
+    sentences.size > 0
+      and sentences[0] == "A tie cannot answer a question, so this is a new ranking."
+      and tells_state(after, sentences[1..])
+  } else {
+    tells_state(after, sentences)
+  }
+}
+
 spec fn is_refusal(before: Session, after: Session, sentences: [Text]) -> Bool {
   is_unchanged(before, after)
     and sentences.size > 0
@@ -107,7 +118,7 @@ spec fn is_turn(before: Session, after: Session, line: Str, sentences: [Text]) -
   } else if corrections.split_verb(line) is some((verb, words)) {
     is_corrected(before, after, verb, words, sentences)
   } else {
-    is_ranked_or_answered(before, after, line) and tells_state(after, sentences)
+    is_ranked_or_answered(before, after, line) and tells_of_line(before, after, line, sentences)
   }
 }
 
@@ -130,7 +141,7 @@ pub proof fn typed_back_line_reads_the_same(
 
   claim after.pending is none and after.history.last() == some(ranking)
   claim counting.count(before.contest.rules, ranking).ranking == ranking
-  claim tells_state(after, sentences)
+  claim tells_of_line(before, after, line, sentences)
 
   notation.normalized_line_reads_back(earlier.contest.candidates, earlier.contest.rules, ballot)
   notation.normalized_line_is_numeric(ranking)
