@@ -1,7 +1,12 @@
 # Notes
 
 ## Open questions
-None.
+- **Does rule 7 outrank the way that a line is read?** It's taken to be about an entry, once the line
+  has been divided. So `change now` is a correction even if there's a candidate Change Now, `add ison`
+  is one even if there's an Addison, and a `>` or `=` in a name divides it. Nor does a whole name fit
+  if it's typed with its U+FFFD, or with a space inside one character, as between a kana and its
+  voicing mark. A ballot number always works. The alternative is to refuse a contest file with such a
+  name, or to ask about a line that's both a command and a name.
 
 ## Rules that must always hold
 1. A name fragment that fits two candidates, in either way, is never guessed.

@@ -113,6 +113,8 @@ Only tested:
 
 - That everything is plain text with no control codes. The tests hear every kind of reply, with drawn
   titles, names and typed lines, and with each control code in each of those.
+- That a whole name fits wherever its spaces and hyphens are put or left out, with drawn names and
+  with letters of every script.
 - The contest file, the exit codes, and the wording of the greeting, `list`, `rules`, `help`,
   questions and refusals.
 - Size: a script runs 1,000 candidates and a line of 100,000 entries through the built program.
