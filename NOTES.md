@@ -1,12 +1,7 @@
 # Notes
 
 ## Open questions
-- **Does rule 7 outrank the way that a line is read?** It's taken to be about an entry, once the line
-  has been divided. So `change now` is a correction even if there's a candidate Change Now, `add ison`
-  is one even if there's an Addison, and a `>` or `=` in a name divides it. Nor does a whole name fit
-  if it's typed with its U+FFFD, or with a space inside one character, as between a kana and its
-  voicing mark. A ballot number always works. The alternative is to refuse a contest file with such a
-  name, or to ask about a line that's both a command and a name.
+None.
 
 ## Rules that must always hold
 1. A name fragment that fits two candidates, in either way, is never guessed.
@@ -19,9 +14,14 @@
 6. Everything is said in plain lines of text that a screen reader can speak, with no grid, color or
    control codes.
 7. If I type a candidate's whole name, and it has a letter, it fits that candidate wherever I put or
-   leave out spaces and hyphens.
+   leave out spaces and hyphens. That's about an entry, once the line has been divided.
 8. Two names with a comma, semicolon, slash or less-than sign between them are never taken for one
    candidate whose name lacks that sign.
+9. Nothing that I type in one contest changes another, and moving or reviewing changes no ranking.
+10. Each contest is counted and read back as it would be alone, in the review too, and its normalized
+    line in the farewell is the same as well.
+11. I never change contests without hearing where I am, and a fragment that fits two titles is never
+    guessed.
 
 ## Other rules that a user would notice
 - A whole name gets no preference: `lee` is asked about if there's both a Lee and a Leena.
@@ -50,6 +50,9 @@
 - Everything after a stop is given that stop as its reason.
 - Command words win over names: `read` alone is the command, and `read>` ranks a candidate Reade.
   `add fox>ben` is refused as a correction, even if there's an Addison Fox.
+- A whole name is no exception. `change now` is a correction even if there's a candidate Change Now,
+  and a `>` or `=` in a name divides it. Nor does a name fit if it's typed with its U+FFFD, or with a
+  space inside one character. A ballot number always works.
 - Corrections apply to the ranking as typed, including what wouldn't count.
 - `remove`, `put`, `swap` and `change` with a name affect every mark for that candidate. A rank that
   `remove` or `put` empties is closed up. `put` gives the rank that the candidate has afterward.
@@ -60,3 +63,20 @@
 - A blank line gets no reply, and a line that isn't UTF-8 is refused.
 - After a refused correction or a line that isn't UTF-8, the earlier ranking stands, and the farewell
   gives its line with exit code 0.
+
+With several contests:
+- `next`, `back`, `contest` and `review` ignore case and win over names, so `back>` and `contest > 2`
+  are rankings. With one contest they're just names. While a question is open, all four are refused
+  as a correction is.
+- `next` in the last contest, or `back` in the first, only says that it's the last or the first.
+- A number after `contest` is a position, even if a title has that number. Anything else has to fit
+  just one title, as it would a name. It isn't divided at a `>` or `=`, which is just punctuation.
+- If `contest` means no single contest, nothing changes, and every heading is given.
+- On arrival come the heading, any lines of `rules` that differ from those of the contest just left,
+  and what `read` would say. Going to the current contest is an arrival too.
+- Each time that an entry is said to start no candidate's name, every contest where it fits anyone is
+  named, in order. A ballot number that's too high gets no such hint.
+- The review calls a contest blank if nothing in it would count, whether or not it's ranked. Any other
+  "would not count in full" if an entry wouldn't count, even a doubled one. A skipped rank is no entry.
+- The files are read in order, and the first that's wrong is named, with no greeting. A file that's
+  given twice is two contests.
