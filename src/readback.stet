@@ -46,7 +46,10 @@ fn summary(outcomes: [Outcome]) -> Text {
 
   counted = outcomes.sum(outcome => outcome.counted.size)
   uncounted = outcomes.sum(outcome => outcome.uncounted.size)
-  if counted == 0 { return "Nothing would count, so this ballot would be blank." }
+  if counted == 0 {
+    return "Nothing would count, so this contest would be blank."
+  }
+
   if uncounted == 0 { return "Everything you ranked would count." }
   "{counted.with_noun("entry", "entries")} would count, and {uncounted.with_commas()} would not."
 }

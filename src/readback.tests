@@ -26,7 +26,7 @@ test "says what moved up past a gap and a repeat" {
 test "names everyone who is lost after a stop" {
   because = "would not count, because rank 1 is a tie, and this contest stops counting at a tie."
   expect read_back(mayor(Rules { ..lenient, ties: :stop }), [[1, 2], [3]]) == [
-    "Nothing would count, so this ballot would be blank.",
+    "Nothing would count, so this contest would be blank.",
     "At rank 1, Maria Okafor, number 1, {because}",
     "At rank 1, Ben Tran, number 2, {because}",
     "At rank 2, Lee Novak, number 3, {because}",
@@ -92,7 +92,7 @@ fn check_choices(contest: Contest, ballot: Ballot) {
   lost = ballot.sum(marks => marks.size) - counted
   expect sentences.count(sentence => sentence.contains(", would not count, because ")) == lost
   expect sentences[0] == match (counted, lost) {
-    (0, _) => "Nothing would count, so this ballot would be blank."
+    (0, _) => "Nothing would count, so this contest would be blank."
     (_, 0) => "Everything you ranked would count."
     (1, _) => "1 entry would count, and {lost.with_commas()} would not."
     else => "{counted} entries would count, and {lost.with_commas()} would not."

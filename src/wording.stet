@@ -34,7 +34,10 @@ spec fn spoken_ordinal(place: Int) -> [u8] {
 }
 
 spec fn spoken_summary(counted: Int, typed: Int) -> [u8] {
-  if counted == 0 { return "Nothing would count, so this ballot would be blank." }
+  if counted == 0 {
+    return "Nothing would count, so this contest would be blank."
+  }
+
   if counted == typed { return "Everything you ranked would count." }
   decimal_with_commas(counted)
     + (if counted == 1 { " entry" } else { " entries" })
