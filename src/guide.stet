@@ -6,12 +6,27 @@ import ./counting { GapRule, RepeatRule, Rules, TieRule }
 pub const how_to_rank =
   "Type names or ballot numbers, best first, with a greater-than sign between them."
 
+pub const practice_is_over = "Practice is over. No vote was cast."
+
 pub fn greeting(contest: Contest) -> List<Text> {
   [
     "This is a practice ballot for {contest.title}.",
     how_to_rank,
     "Type list for the candidates, help for more, or done to finish.",
   ]
+}
+
+pub fn ballot_greeting(contests: [Contest]) -> List<Text> {
+  [
+    "This is a practice ballot with {contests.size.with_noun("contest")}.",
+    how_to_rank,
+    "Type list for the candidates, next for the next contest, help for more, or done to finish.",
+    heading(contests, 0),
+  ]
+}
+
+pub fn heading(contests: [Contest], index: Size) -> Text {
+  "Contest {index + 1} of {contests.size} is {contests[index].title}."
 }
 
 pub fn candidates(contest: Contest) -> List<Text> {

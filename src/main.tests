@@ -12,6 +12,10 @@ fn with_tool(scene: fn()) {
       ("mayor", example.utf8_lossy()),
       ("board", samples.board_file),
       ("bad", "ties: maybe\nBob"),
+      ("mayor.txt", samples.mayor_file),
+      ("council.txt", samples.council_file),
+      ("schools.txt", samples.schools_file),
+      ("auditor.txt", "contest: Auditor\nties: stop\nskipped ranks: stop\ncandidate: Pat Cole\n"),
     ],
     scene,
   )
@@ -227,4 +231,59 @@ test "a correction refuses a wrong separator, and a tie at a question may raise 
     "Normalized line: 2=7",
   ]
   check_board("4\nadd lee/kim\nkim\nfox=kim\n7\n", heard)
+}
+
+fn check_ballot(files: Str, input: Str, stdout: Str, exit_code: u8 = 0) {
+  with_tool(() => {
+    expect run_command(files, input: input) == CommandResult { exit_code, stdout }
+  })
+}
+
+test "the first wrong file of several is named, with no greeting" with scenarios {
+  wrong = "readback: in the contest file auditor.txt, there is no line for repeats, which must be ignore or stop\n"
+  (files, stderr) = each(
+    ("mayor.txt auditor.txt", wrong),
+    ("auditor.txt x bad", wrong),
+    ("mayor.txt x auditor.txt", "readback: \"x\": no such file or folder\n"),
+  )
+  with_tool(() => {
+    expect run_command(files, input: "1>2\n") == CommandResult { exit_code: 2, stderr }
+  })
+}
+
+test "several contests are greeted together, and each is in the farewell" with scenarios {
+  stdout = """
+    This is a practice ballot with 2 contests.
+    Type names or ballot numbers, best first, with a greater-than sign between them.
+    Type list for the candidates, next for the next contest, help for more, or done to finish.
+    Contest 1 of 2 is Mayor.
+    Everything you ranked would count.
+    Your first choice is Ben Tran, number 2.
+    Normalized line: 2
+    Practice is over. No vote was cast.
+    Contest 1 of 2 is Mayor.
+    Normalized line: 2
+    Contest 2 of 2 is Council District 3.
+    You have no ranking for this contest.
+
+    """
+  check_ballot("mayor.txt council.txt", "ben\n" + each("", "done\n1\n"), stdout)
+}
+
+test "with one contest, the words for moving are just names" with scenarios {
+  input = "back\nreview\n"
+  stdout = """
+    This is a practice ballot for Council District 3.
+    Type names or ballot numbers, best first, with a greater-than sign between them.
+    Type list for the candidates, help for more, or done to finish.
+    Everything you ranked would count.
+    Your first choice is Jo Backus, number 1.
+    Normalized line: 1
+    At rank 1, "review" does not start any candidate's name.
+    Who do you mean? Type a ballot number or a name, 0 for nobody, or undo to cancel.
+    Practice is over. No vote was cast.
+    Your last ranking was not understood, so there is no normalized line.
+
+    """
+  check_ballot("council.txt", input, stdout, exit_code: 1)
 }

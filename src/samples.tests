@@ -29,6 +29,42 @@ pub const board_file = """
   candidate: Sam Hill, Jr.
   """
 
+// The three contests of a ballot. Each has a Ruiz, and only the last has different rules.
+pub const mayor_file = """
+  contest: Mayor
+  ties: stop
+  skipped ranks: stop at two
+  repeats: ignore
+  ranks: 5
+  candidate: Maria Okafor
+  candidate: Ben Tran
+  candidate: Lee Novak
+  candidate: Dana Kim
+  candidate: Daniel Ruiz
+  """
+
+pub const council_file = """
+  contest: Council District 3
+  ties: stop
+  skipped ranks: stop at two
+  repeats: ignore
+  ranks: 5
+  candidate: Jo Backus
+  candidate: Ann Ruiz
+  candidate: Sam Hill
+  """
+
+pub const schools_file = """
+  contest: School District 1
+  ties: allow
+  skipped ranks: stop at two
+  repeats: ignore
+  ranks: 2
+  candidate: Linh To
+  candidate: Omar Ruiz
+  candidate: Eve Park
+  """
+
 // Every character that Unicode defines, less the rare ideographs, which are all alike here.
 pub fn all_chars() -> List<Char> {
   var chars = List<Char>()

@@ -188,6 +188,14 @@ pub fn Session.respond(edit self, input: [u8]) -> List<Text> {
 
 // An earlier ranking's line is withheld after one that wasn't understood, or it would pass for
 // that.
+pub fn Session.closing_sentence(self) -> Text? {
+  if @has_open_question() {
+    return "Your last ranking was not understood, so there is no normalized line."
+  }
+
+  readback.normalized_sentence(counting.count(@contest.rules, try @history.last()).ranking)
+}
+
 pub fn Session.farewell(self) -> List<Text> {
   claim result.size > 0
   claim if @pending is none and @history.last() is some(ballot) {
@@ -197,12 +205,7 @@ pub fn Session.farewell(self) -> List<Text> {
     every sentence in result { not sentence.starts_with("Normalized line") }
   }
 
-  var sentences: List<Text> = ["Practice is over. No vote was cast."]
-  if @has_open_question() {
-    sentences.push("Your last ranking was not understood, so there is no normalized line.")
-  } else if @history.last() is some(ballot) {
-    sentences.push(readback.normalized_sentence(counting.count(@contest.rules, ballot).ranking))
-  }
-
+  var sentences: List<Text> = [guide.practice_is_over]
+  if @closing_sentence() is some(sentence) { sentences.push(sentence) }
   sentences
 }
