@@ -61,6 +61,14 @@ pub fn rules(rules: Rules) -> List<Text> {
   [limit, tie_rule(rules.ties), gap_rule(rules.gaps), repeat_rule(rules.repeats)]
 }
 
+// What a voter needs to hear on coming from a contest with the `earlier` rules.
+pub fn changed_rules(earlier: Rules, now: Rules) -> List<Text> {
+  known = rules(earlier)
+  var sentences = rules(now).filter(line => not known.has(line))
+  if not sentences.is_empty() { sentences.insert(0, "The rules here are different.") }
+  sentences
+}
+
 pub fn help() -> List<Text> {
   var sentences: List<Text> = [
     how_to_rank,

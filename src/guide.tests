@@ -16,3 +16,20 @@ test "says the contest's own rules" {
   ]
   expect rules(lenient)[0] == "You may use as many ranks as you like."
 }
+
+test "says just the rules that differ from the last contest's" (earlier: Rules, now: Rules) {
+  differs = [
+    earlier.rank_limit != now.rank_limit,
+    earlier.ties != now.ties,
+    earlier.gaps != now.gaps,
+    earlier.repeats != now.repeats,
+  ]
+
+  var expected: List<Text> = if earlier == now { [] } else { ["The rules here are different."] }
+  for index, line in rules(now) {
+    if differs[index] { expected.push(line) }
+  }
+
+  expect changed_rules(earlier, now) == expected
+  expect changed_rules(now, now).is_empty()
+}

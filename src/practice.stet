@@ -1,10 +1,14 @@
 // A whole ballot, with a conversation for each contest. The voter is in one of them at a time.
+import unicode
 import ./contest { Contest }
 import ./guide
 import ./session { Session }
 
 // In ballot order.
 pub type Contests = List<Contest> where it.size > 0
+
+// The commands that are about the whole ballot.
+type Command = next | back
 
 const no_ranking = "You have no ranking for this contest."
 
@@ -27,7 +31,35 @@ pub fn Practice.greeting(self) -> List<Text> {
   if @sessions.size == 1 { @sessions[0].greeting() } else { guide.ballot_greeting(@contests.value) }
 }
 
-pub fn Practice.respond(edit self, input: [u8]) -> List<Text> { @sessions[@current].respond(input) }
+fn read_command(input: [u8]) -> Command? {
+  Command.from_name(unicode.trim(try input.utf8()).lower_ascii())
+}
+
+fn Practice.go_to(edit self, index: Size) -> List<Text> {
+  var sentences: List<Text> = [guide.heading(@contests.value, index)]
+  sentences.append(
+    guide.changed_rules(@contests.value[@current].rules, @contests.value[index].rules)
+  )
+  sentences.append(@sessions[index].status())
+  @current = index
+  sentences
+}
+
+fn Practice.obey(edit self, command: Command) -> List<Text> {
+  if @has_open_question() { return @sessions[@current].insist_on_answer() }
+
+  match command {
+    :next if @current + 1 < @sessions.size => @go_to(@current + 1)
+    :next => ["This is the last contest. Type review to hear the whole ballot."]
+    :back if @current > 0 => @go_to(@current - 1)
+    :back => ["This is the first contest."]
+  }
+}
+
+pub fn Practice.respond(edit self, input: [u8]) -> List<Text> {
+  if @sessions.size > 1 and read_command(input) is some(command) { return @obey(command) }
+  @sessions[@current].respond(input)
+}
 
 pub fn Practice.farewell(self) -> List<Text> {
   if @sessions.size == 1 { return @sessions[0].farewell() }

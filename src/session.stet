@@ -64,12 +64,19 @@ fn explain_refusal(contest: Contest, refusal: Refusal) -> Text {
   }
 }
 
-fn Session.status(self) -> List<Text> {
+pub fn Session.status(self) -> List<Text> {
   claim tells_state(self, result)
 
   if @pending is some(pending) { return ask(@contest, pending.question) }
   ballot = @history.last() else return ["You have no ranking yet.", guide.how_to_rank]
   readback.read_back(@contest, ballot)
+}
+
+// The reply to a line that has to wait until the open question is answered.
+pub fn Session.insist_on_answer(self) -> List<Text> {
+  var sentences: List<Text> = ["Nothing changed. There is a question to answer first."]
+  sentences.append(@status())
+  sentences
 }
 
 // A step that changes nothing isn't kept, so that undo always takes something back.
@@ -123,11 +130,7 @@ fn Session.correct(edit self, verb: Verb, words: [Text]) -> List<Text> {
   claim is_corrected(old self, self, verb, words, result)
 
   // The voter might mean either the unfinished ranking or the one before it.
-  if @pending is some(pending) {
-    var sentences: List<Text> = ["Nothing changed. There is a question to answer first."]
-    sentences.append(ask(@contest, pending.question))
-    return sentences
-  }
+  if @has_open_question() { return @insist_on_answer() }
 
   current = @history.last() else []
   ballot = editing.corrected(current, corrections.parse(@contest.candidates, verb, words)) catch e {

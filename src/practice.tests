@@ -1,0 +1,48 @@
+import ./samples
+
+fn ballot() -> Practice {
+  files = [samples.mayor_file, samples.council_file, samples.schools_file]
+  Practice(files.map(file => contest.parse(file) catch _ { panic("a sample is wrong") }))
+}
+
+// Types each line, and returns the reply to the last one.
+fn reply(lines: [Str]) -> List<Text> {
+  var practice = ballot(), sentences = List<Text>()
+  for line in lines { sentences = practice.respond(line) }
+  sentences
+}
+
+test "a move gives the heading, the rules that differ, and what read would" {
+  expect reply(["1>2", "next", " Back\t"]) == ["Contest 1 of 3 is Mayor."] + reply(["1>2"])
+  expect reply(["next", "NEXT"]) == [
+    "Contest 3 of 3 is School District 1.",
+    "The rules here are different.",
+    "You may use up to 2 ranks.",
+    "Ties are allowed, and the tied candidates share a choice.",
+    "You have no ranking yet.",
+    guide.how_to_rank,
+  ]
+}
+
+test "there's no moving past either end" {
+  expect reply(["back"]) == ["This is the first contest."]
+  expect reply(["next", "next", "next"])
+    == ["This is the last contest. Type review to hear the whole ballot."]
+  expect reply(["next", "next", "next", "1"])[1] == "Your first choice is Linh To, number 1."
+}
+
+test "each contest has its own undo, which never takes back a move" {
+  expect reply(["1", "next", "undo"]) == ["There is nothing to undo."]
+  expect reply(["1", "2", "next", "3", "back", "undo"]) == ["Undone."] + reply(["1"])
+}
+
+test "a candidate whose name starts with a command can still be ranked" {
+  expect reply(["next", each("back>", "back =", "bac", "backus")])[1]
+    == "Your first choice is Jo Backus, number 1."
+}
+
+test "while a question is open, the ballot's commands are refused as a correction is" {
+  command = each("next", "back")
+  expect reply(["1>dan", command]) == reply(["1>dan", "add 2"])
+  expect reply(["1>dan", command, "5"]) == reply(["1>5"])
+}
