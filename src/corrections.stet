@@ -17,15 +17,21 @@ pub table Verb | usage: Str {
 // The words don't have the verb's form.
 pub data Misuse {}
 
-// Returns none for a ranking, even one whose first entry is just the "add" of Addison.
+// Returns the words of a line that may be a command, in lowercase. Returns none for a ranking, even
+// one whose first entry is just the "add" of Addison.
+pub fn command_words(line: Str) -> List<Text>? {
+  if line.get(0) is some(byte) and byte.is_digit() { return none }
+  words = unicode.words(line).map(word => word.lower_ascii())
+  if words.get(1) is some(next) and (next.starts_with(">") or next.starts_with("=")) { return none }
+  words
+}
+
 pub fn split_verb(line: Str) -> (Verb, List<Text>)? {
   // A normalized line starts with a digit, and must never be taken for a correction.
   claim if line.size > 0 and line[0].is_digit() { result is none }
 
-  if line.get(0) is some(byte) and byte.is_digit() { return none }
-  words = unicode.words(line).map(word => word.lower_ascii())
+  words = try command_words(line)
   verb = try Verb.from_name(try words.first())
-  if words.get(1) is some(next) and (next.starts_with(">") or next.starts_with("=")) { return none }
   (verb, words[1..])
 }
 

@@ -29,6 +29,15 @@ pub fn heading(contests: [Contest], index: Size) -> Text {
   "Contest {index + 1} of {contests.size} is {contests[index].title}."
 }
 
+pub fn no_such_contest(contests: [Contest]) -> List<Text> {
+  var sentences: List<Text> = [
+    "Nothing changed.",
+    "To go to a contest, type a line like: contest 2.",
+  ]
+  for index in 0..contests.size { sentences.push(heading(contests, index)) }
+  sentences
+}
+
 pub fn candidates(contest: Contest) -> List<Text> {
   var sentences: List<Text> = ["This contest has {contest.candidates.size.with_noun("candidate")}."]
   for index, name in contest.candidates { sentences.push("Number {index + 1} is {name.text}.") }

@@ -287,3 +287,118 @@ test "with one contest, the words for moving are just names" with scenarios {
     """
   check_ballot("council.txt", input, stdout, exit_code: 1)
 }
+
+test "each contest keeps its own ranking and undo" with scenarios {
+  input = "back\n1>2\nadd lee\nnext\nundo\nback>\n2>1\nback\nundo\ncontest 1\nnext\nundo\n"
+  stdout = """
+    This is a practice ballot with 2 contests.
+    Type names or ballot numbers, best first, with a greater-than sign between them.
+    Type list for the candidates, next for the next contest, help for more, or done to finish.
+    Contest 1 of 2 is Mayor.
+    This is the first contest.
+    Everything you ranked would count.
+    Your first choice is Maria Okafor, number 1.
+    Your second choice is Ben Tran, number 2.
+    Normalized line: 1>2
+    Everything you ranked would count.
+    Your first choice is Maria Okafor, number 1.
+    Your second choice is Ben Tran, number 2.
+    Your third choice is Lee Novak, number 3.
+    Normalized line: 1>2>3
+    Contest 2 of 2 is Council District 3.
+    You have no ranking yet.
+    Type names or ballot numbers, best first, with a greater-than sign between them.
+    There is nothing to undo.
+    Everything you ranked would count.
+    Your first choice is Jo Backus, number 1.
+    Normalized line: 1
+    Everything you ranked would count.
+    Your first choice is Ann Ruiz, number 2.
+    Your second choice is Jo Backus, number 1.
+    Normalized line: 2>1
+    Contest 1 of 2 is Mayor.
+    Everything you ranked would count.
+    Your first choice is Maria Okafor, number 1.
+    Your second choice is Ben Tran, number 2.
+    Your third choice is Lee Novak, number 3.
+    Normalized line: 1>2>3
+    Undone.
+    Everything you ranked would count.
+    Your first choice is Maria Okafor, number 1.
+    Your second choice is Ben Tran, number 2.
+    Normalized line: 1>2
+    Contest 1 of 2 is Mayor.
+    Everything you ranked would count.
+    Your first choice is Maria Okafor, number 1.
+    Your second choice is Ben Tran, number 2.
+    Normalized line: 1>2
+    Contest 2 of 2 is Council District 3.
+    Everything you ranked would count.
+    Your first choice is Ann Ruiz, number 2.
+    Your second choice is Jo Backus, number 1.
+    Normalized line: 2>1
+    Undone.
+    Everything you ranked would count.
+    Your first choice is Jo Backus, number 1.
+    Normalized line: 1
+    Practice is over. No vote was cast.
+    Contest 1 of 2 is Mayor.
+    Normalized line: 1>2
+    Contest 2 of 2 is Council District 3.
+    Normalized line: 1
+
+    """
+  check_ballot("mayor.txt council.txt", input, stdout)
+}
+
+test "contest goes by position, and never guesses a title" with scenarios {
+  input = "contest district\ncontest 4\ncontest\nContest District 1\ncontest 1\ncontest 3\n"
+  stdout = """
+    This is a practice ballot with 3 contests.
+    Type names or ballot numbers, best first, with a greater-than sign between them.
+    Type list for the candidates, next for the next contest, help for more, or done to finish.
+    Contest 1 of 3 is Mayor.
+    Nothing changed.
+    To go to a contest, type a line like: contest 2.
+    Contest 1 of 3 is Mayor.
+    Contest 2 of 3 is Council District 3.
+    Contest 3 of 3 is School District 1.
+    Nothing changed.
+    To go to a contest, type a line like: contest 2.
+    Contest 1 of 3 is Mayor.
+    Contest 2 of 3 is Council District 3.
+    Contest 3 of 3 is School District 1.
+    Nothing changed.
+    To go to a contest, type a line like: contest 2.
+    Contest 1 of 3 is Mayor.
+    Contest 2 of 3 is Council District 3.
+    Contest 3 of 3 is School District 1.
+    Contest 3 of 3 is School District 1.
+    The rules here are different.
+    You may use up to 2 ranks.
+    Ties are allowed, and the tied candidates share a choice.
+    You have no ranking yet.
+    Type names or ballot numbers, best first, with a greater-than sign between them.
+    Contest 1 of 3 is Mayor.
+    The rules here are different.
+    You may use up to 5 ranks.
+    Counting stops at a tie. Nobody in it or after it counts.
+    You have no ranking yet.
+    Type names or ballot numbers, best first, with a greater-than sign between them.
+    Contest 3 of 3 is School District 1.
+    The rules here are different.
+    You may use up to 2 ranks.
+    Ties are allowed, and the tied candidates share a choice.
+    You have no ranking yet.
+    Type names or ballot numbers, best first, with a greater-than sign between them.
+    Practice is over. No vote was cast.
+    Contest 1 of 3 is Mayor.
+    You have no ranking for this contest.
+    Contest 2 of 3 is Council District 3.
+    You have no ranking for this contest.
+    Contest 3 of 3 is School District 1.
+    You have no ranking for this contest.
+
+    """
+  check_ballot("mayor.txt council.txt schools.txt", input, stdout)
+}

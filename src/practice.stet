@@ -1,14 +1,16 @@
 // A whole ballot, with a conversation for each contest. The voter is in one of them at a time.
-import unicode
 import ./contest { Contest }
+import ./corrections
 import ./guide
+import ./names { Name }
+import ./notation
 import ./session { Session }
 
 // In ballot order.
 pub type Contests = List<Contest> where it.size > 0
 
 // The commands that are about the whole ballot.
-type Command = next | back
+type Command = next | back | contest(typed: Text)
 
 const no_ranking = "You have no ranking for this contest."
 
@@ -32,7 +34,20 @@ pub fn Practice.greeting(self) -> List<Text> {
 }
 
 fn read_command(input: [u8]) -> Command? {
-  Command.from_name(unicode.trim(try input.utf8()).lower_ascii())
+  words = try corrections.command_words(try input.utf8())
+  match words {
+    ["next"] => :next
+    ["back"] => :back
+    ["contest", ..] => :contest(words[1..].join(" "))
+    else => none
+  }
+}
+
+// Titles are looked up just as names are, with a contest's position for its number.
+fn find_contest(contests: [Contest], typed: Str) -> Size? {
+  titles = contests.map(contest => Name(contest.title))
+  number = notation.identify(titles, typed) catch _ { return none }
+  (try number) - 1
 }
 
 fn Practice.go_to(edit self, index: Size) -> List<Text> {
@@ -53,6 +68,10 @@ fn Practice.obey(edit self, command: Command) -> List<Text> {
     :next => ["This is the last contest. Type review to hear the whole ballot."]
     :back if @current > 0 => @go_to(@current - 1)
     :back => ["This is the first contest."]
+    :contest(typed) => match find_contest(@contests.value, typed) {
+      some(index) => @go_to(index)
+      none => guide.no_such_contest(@contests.value)
+    }
   }
 }
 

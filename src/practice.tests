@@ -42,7 +42,47 @@ test "a candidate whose name starts with a command can still be ranked" {
 }
 
 test "while a question is open, the ballot's commands are refused as a correction is" {
-  command = each("next", "back")
+  command = each("next", "back", "contest 2", "contest", "contest x")
   expect reply(["1>dan", command]) == reply(["1>dan", "add 2"])
   expect reply(["1>dan", command, "5"]) == reply(["1>5"])
+}
+
+test "contest takes a position, or a fragment as a name would fit it" {
+  line = each("contest 2", " CONTEST\t02 ", "contest cou", "contest Dístrict-3", "contest councild")
+  expect reply([line]) == reply(["next"])
+}
+
+test "a line that means no single contest gets every heading, and the voter stays" {
+  line = "contest " + each(
+    "",
+    "0",
+    "4",
+    "99999999999999999999",
+    "3.",
+    "2>1",
+    "district",
+    "ayor",
+    "council,district",
+    "\u{1b}[C d",
+  )
+  expect reply(["next", line]) == [
+    "Nothing changed.",
+    "To go to a contest, type a line like: contest 2.",
+    "Contest 1 of 3 is Mayor.",
+    "Contest 2 of 3 is Council District 3.",
+    "Contest 3 of 3 is School District 1.",
+  ]
+  expect reply(["next", line, "1"]) == reply(["next", "1"])
+}
+
+test "a whole title gets no preference, and a number is never a title" {
+  titles = ["Mayor", "Mayor Pro Tem", "1"]
+  var practice = Practice(titles.map(title => Contest { ..samples.mayor(), title }))
+  expect practice.respond("contest mayor")[0] == "Nothing changed."
+  expect practice.respond("contest 1")[0] == "Contest 1 of 3 is Mayor."
+}
+
+test "a ranking may start with a command's word" {
+  line = each("contest > 2", "contest>2", "contest =2", "contest2", "next 2", "next>")
+  expect reply([line])[0].starts_with("At rank 1, ")
 }
