@@ -402,3 +402,53 @@ test "contest goes by position, and never guesses a title" with scenarios {
     """
   check_ballot("mayor.txt council.txt schools.txt", input, stdout)
 }
+
+test "a name from another contest gets a hint, and an open question exits with 1" with scenarios {
+  input = "2\nnext\n3>1>2\ncontest may\nback>hill\nundo\nruiz>ruiz>to\n"
+  stdout = """
+    This is a practice ballot with 3 contests.
+    Type names or ballot numbers, best first, with a greater-than sign between them.
+    Type list for the candidates, next for the next contest, help for more, or done to finish.
+    Contest 1 of 3 is Mayor.
+    Everything you ranked would count.
+    Your first choice is Ben Tran, number 2.
+    Normalized line: 2
+    Contest 2 of 3 is School District 1.
+    The rules here are different.
+    You may use up to 2 ranks.
+    Ties are allowed, and the tied candidates share a choice.
+    You have no ranking yet.
+    Type names or ballot numbers, best first, with a greater-than sign between them.
+    2 entries would count, and 1 would not.
+    Your first choice is Eve Park, number 3.
+    Your second choice is Linh To, number 1.
+    At rank 3, Omar Ruiz, number 2, would not count, because this contest has only 2 ranks.
+    Normalized line: 3>1
+    Contest 1 of 3 is Mayor.
+    The rules here are different.
+    You may use up to 5 ranks.
+    Counting stops at a tie. Nobody in it or after it counts.
+    Everything you ranked would count.
+    Your first choice is Ben Tran, number 2.
+    Normalized line: 2
+    At rank 1, "back" does not start any candidate's name.
+    That fits a candidate in contest 3, Council District 3.
+    Who do you mean? Type a ballot number or a name, 0 for nobody, or undo to cancel.
+    Undone.
+    Everything you ranked would count.
+    Your first choice is Ben Tran, number 2.
+    Normalized line: 2
+    At rank 3, "to" does not start any candidate's name.
+    That fits a candidate in contest 2, School District 1.
+    Who do you mean? Type a ballot number or a name, 0 for nobody, or undo to cancel.
+    Practice is over. No vote was cast.
+    Contest 1 of 3 is Mayor.
+    Your last ranking was not understood, so there is no normalized line.
+    Contest 2 of 3 is School District 1.
+    Normalized line: 3>1
+    Contest 3 of 3 is Council District 3.
+    You have no ranking for this contest.
+
+    """
+  check_ballot("mayor.txt schools.txt council.txt", input, stdout, exit_code: 1)
+}

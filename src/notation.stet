@@ -30,7 +30,7 @@ pub fn is_number(text: Str) -> Bool { text.size > 0 and text.bytes.all(byte => b
 
 // The down arrow sends ESC [ B, which mustn't pass for a b with some punctuation. U+FFFD stands for
 // a letter that was lost.
-fn has_stray_code(text: Str) -> Bool {
+pub fn has_stray_code(text: Str) -> Bool {
   text.char_list()
     .any(c => c is '\u{0}'..='\u{1f}' | '\u{7f}'..='\u{9f}' | '\u{fffd}' and not c.is_space())
 }

@@ -6,23 +6,23 @@ import ./names { Name }
 import ./notation
 import ./session { Session }
 
-// In ballot order.
-pub type Contests = List<Contest> where it.size > 0
-
 // The commands that are about the whole ballot.
 type Command = next | back | contest(typed: Text)
 
 const no_ranking = "You have no ranking for this contest."
 
 pub type Practice {
-  contests: Frozen<List<Contest>>,
-  sessions: List<Session>,  // one for each contest
+  contests: Frozen<List<Contest>>,  // in ballot order
+  sessions: List<Session>,          // one for each contest
   current: Size = 0,
 }
 
-pub fn Practice.new(take contests: Contests) -> Practice {
-  sessions = contests.map(contest => Session(contest))
-  Practice { contests: Frozen.of(contests), sessions }
+pub fn Practice.new(take contests: List<Contest>) -> Practice {
+  require contests.size > 0
+
+  shared = Frozen.of(contests)
+  sessions = shared.value.map(contest => Session(contest, shared))
+  Practice { contests: shared, sessions }
 }
 
 pub fn Practice.is_over(self) -> Bool { @sessions[@current].is_over }

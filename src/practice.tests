@@ -86,3 +86,45 @@ test "a ranking may start with a command's word" {
   line = each("contest > 2", "contest>2", "contest =2", "contest2", "next 2", "next>")
   expect reply([line])[0].starts_with("At rank 1, ")
 }
+
+const in_mayor = "That fits a candidate in contest 1, Mayor."
+const in_council = "That fits a candidate in contest 2, Council District 3."
+
+test "a question names each contest where its entry fits anyone, each time that it's asked" {
+  question: List<Text> = [
+    "At rank 2, \"h\" does not start any candidate's name.",
+    in_council,
+    "Who do you mean? Type a ballot number or a name, 0 for nobody, or undo to cancel.",
+  ]
+  expect reply(["1>h"]) == question
+  expect reply(["1>dan", "h"]) == question
+  expect reply(["1>h", each("read", "next", "add 2")]).last_items(3) == question
+  expect reply(["dan", "1=h"])[2] == in_council
+
+  // "da" fits two candidates for Mayor.
+  expect reply(["contest 3", "da"])[1] == in_mayor
+  expect reply(["contest 3", "b"])[1..3] == [in_mayor, in_council]
+}
+
+test "a refused correction names the contest where its entry fits" {
+  line = each(
+    "add sam hill",
+    "remove sam hill",
+    "put sam hill at rank 1",
+    "swap 1 and sam hill",
+    "change sam hill to 1",
+    "change rank 1 to 2=sam hill",
+  )
+  expect reply(["1>2", line]) == [
+    "Nothing changed.",
+    "\"sam hill\" does not start any candidate's name. In a ranking, choices need a greater-than sign between them.",
+    in_council,
+  ]
+}
+
+test "no contest is named for a number, or an entry that fits two here or nobody anywhere" {
+  expect reply(["next", each("5", "zed", "lee,novak", "\u{1b}[D k")]).size == 2
+
+  var twice = Practice([samples.mayor(), samples.mayor()])
+  expect twice.respond("dan").size == 2
+}

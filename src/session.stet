@@ -6,7 +6,7 @@ import ./corrections { Misuse, Verb }
 import ./counting { Ballot }
 import ./editing { Refusal }
 import ./guide
-import ./names
+import ./names { Name }
 import ./notation { Doubt, Entries, Question }
 import ./readback
 
@@ -19,7 +19,8 @@ type Request = read | undo | list | rules | help | done | quit
 
 pub type Session {
   contest: Contest,
-  history: List<Ballot> = [],  // the last one is the current ballot
+  contests: Frozen<List<Contest>>,  // all that are on the ballot, for hints about the wrong one
+  history: List<Ballot> = [],       // the last one is the current ballot
   pending: Pending? = none,
   pub readonly is_over: Bool = false,
 }
@@ -29,9 +30,14 @@ pub type Session {
     pending.question.rank_index < pending.entries.size
       and pending.question.position < pending.entries[pending.question.rank_index].size
   }
-  claim every method { @contest == old @contest }
+  claim every method { @contest == old @contest and @contests == old @contests }
 
-pub fn Session.new(take contest: Contest) -> Session { Session { contest } }
+pub fn Session.new(
+  take contest: Contest,
+  take contests: Frozen<List<Contest>> = Frozen.of([]),
+) -> Session {
+  Session { contest, contests }
+}
 
 pub fn Session.has_open_question(self) -> Bool { @pending is not none }
 
@@ -48,11 +54,32 @@ fn explain_doubt(contest: Contest, typed: Str, doubt: Doubt) -> Text {
   }
 }
 
-fn ask(contest: Contest, question: Question) -> List<Text> {
-  [
+// An entry that fits nobody here may have been meant for another contest.
+fn wrong_contest_hints(contests: [Contest], question: Question) -> List<Text> {
+  if contests.size < 2 or question.doubt is not :no_such_name { return [] }
+  if notation.has_stray_code(question.typed) { return [] }
+
+  fragment = Name(question.typed)
+  var sentences = List<Text>()
+  for index, contest in contests {
+    if contest.candidates.any(name => names.fits(fragment, name)) {
+      sentences.push("That fits a candidate in contest {index + 1}, {contest.title}.")
+    }
+  }
+
+  sentences
+}
+
+fn ask(contest: Contest, contests: [Contest], question: Question) -> List<Text> {
+  var sentences: List<Text> = [
     "At rank {question.rank_index + 1}, {explain_doubt(contest, question.typed, question.doubt)}",
-    "Who do you mean? Type a ballot number or a name, 0 for nobody, or undo to cancel.",
   ]
+
+  sentences.append(wrong_contest_hints(contests, question))
+  sentences.push(
+    "Who do you mean? Type a ballot number or a name, 0 for nobody, or undo to cancel."
+  )
+  sentences
 }
 
 fn explain_refusal(contest: Contest, refusal: Refusal) -> Text {
@@ -67,7 +94,7 @@ fn explain_refusal(contest: Contest, refusal: Refusal) -> Text {
 pub fn Session.status(self) -> List<Text> {
   claim tells_state(self, result)
 
-  if @pending is some(pending) { return ask(@contest, pending.question) }
+  if @pending is some(pending) { return ask(@contest, @contests.value, pending.question) }
   ballot = @history.last() else return ["You have no ranking yet.", guide.how_to_rank]
   readback.read_back(@contest, ballot)
 }
@@ -134,7 +161,7 @@ fn Session.correct(edit self, verb: Verb, words: [Text]) -> List<Text> {
 
   current = @history.last() else []
   ballot = editing.corrected(current, corrections.parse(@contest.candidates, verb, words)) catch e {
-    return [
+    var sentences: List<Text> = [
       "Nothing changed.",
       match e {
         Misuse(_) => "{verb.usage}"
@@ -142,6 +169,12 @@ fn Session.correct(edit self, verb: Verb, words: [Text]) -> List<Text> {
         Refusal(refusal) => explain_refusal(@contest, refusal)
       },
     ]
+
+    if e is Question(question) {
+      sentences.append(wrong_contest_hints(@contests.value, question))
+    }
+
+    return sentences
   }
 
   @adopt(ballot)

@@ -57,7 +57,7 @@ spec fn is_undone(before: Session, after: Session) -> Bool {
 // The voter hears the open question, or else the readback of the current ballot.
 spec fn tells_state(session: Session, sentences: [Text]) -> Bool {
   if session.pending is some(pending) {
-    sentences == ask(session.contest, pending.question)
+    sentences == ask(session.contest, session.contests.value, pending.question)
   } else if session.history.last() is some(ballot) {
     sentences == readback.read_back(session.contest, ballot)
   } else {
