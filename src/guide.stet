@@ -78,7 +78,7 @@ pub fn changed_rules(earlier: Rules, now: Rules) -> List<Text> {
   sentences
 }
 
-pub fn help() -> List<Text> {
+pub fn help(can_move: Bool = false) -> List<Text> {
   var sentences: List<Text> = [
     how_to_rank,
     "The start of a first or last name is enough.",
@@ -89,5 +89,11 @@ pub fn help() -> List<Text> {
   for verb in Verb.all { sentences.push(verb.usage) }
   sentences.push("Type read to hear your ranking again, or undo to take back your last change.")
   sentences.push("Type list for the candidates, rules for this contest's rules, or done to finish.")
+  if can_move {
+    sentences.push(
+      "Type next, back or a line like contest 2 to move, or review to hear the whole ballot."
+    )
+  }
+
   sentences
 }

@@ -452,3 +452,167 @@ test "a name from another contest gets a hint, and an open question exits with 1
     """
   check_ballot("mayor.txt schools.txt council.txt", input, stdout, exit_code: 1)
 }
+
+test "a whole ballot is ranked and reviewed" with scenarios {
+  input = "mar>ben\nnext\nhill>back>ann\nNEXT\neve=linh\nnext\nreview\ndone\n"
+  stdout = """
+    This is a practice ballot with 3 contests.
+    Type names or ballot numbers, best first, with a greater-than sign between them.
+    Type list for the candidates, next for the next contest, help for more, or done to finish.
+    Contest 1 of 3 is Mayor.
+    Everything you ranked would count.
+    Your first choice is Maria Okafor, number 1.
+    Your second choice is Ben Tran, number 2.
+    Normalized line: 1>2
+    Contest 2 of 3 is Council District 3.
+    You have no ranking yet.
+    Type names or ballot numbers, best first, with a greater-than sign between them.
+    Everything you ranked would count.
+    Your first choice is Sam Hill, number 3.
+    Your second choice is Jo Backus, number 1.
+    Your third choice is Ann Ruiz, number 2.
+    Normalized line: 3>1>2
+    Contest 3 of 3 is School District 1.
+    The rules here are different.
+    You may use up to 2 ranks.
+    Ties are allowed, and the tied candidates share a choice.
+    You have no ranking yet.
+    Type names or ballot numbers, best first, with a greater-than sign between them.
+    Everything you ranked would count.
+    Your first choice is a tie between Linh To, number 1, and Eve Park, number 3.
+    Normalized line: 1=3
+    This is the last contest. Type review to hear the whole ballot.
+    Contest 1 of 3 is Mayor.
+    Everything you ranked would count.
+    Your first choice is Maria Okafor, number 1.
+    Your second choice is Ben Tran, number 2.
+    Normalized line: 1>2
+    Contest 2 of 3 is Council District 3.
+    Everything you ranked would count.
+    Your first choice is Sam Hill, number 3.
+    Your second choice is Jo Backus, number 1.
+    Your third choice is Ann Ruiz, number 2.
+    Normalized line: 3>1>2
+    Contest 3 of 3 is School District 1.
+    Everything you ranked would count.
+    Your first choice is a tie between Linh To, number 1, and Eve Park, number 3.
+    Normalized line: 1=3
+    Every contest would count in full.
+    You are in contest 3, School District 1.
+    Practice is over. No vote was cast.
+    Contest 1 of 3 is Mayor.
+    Normalized line: 1>2
+    Contest 2 of 3 is Council District 3.
+    Normalized line: 3>1>2
+    Contest 3 of 3 is School District 1.
+    Normalized line: 1=3
+
+    """
+  check_ballot("mayor.txt council.txt schools.txt", input, stdout)
+}
+
+test "the review sums up the contests that are blank or wouldn't count in full" with scenarios {
+  input = "1>2=3\ncontest school\n0\nback\nreview\n"
+  stdout = """
+    This is a practice ballot with 3 contests.
+    Type names or ballot numbers, best first, with a greater-than sign between them.
+    Type list for the candidates, next for the next contest, help for more, or done to finish.
+    Contest 1 of 3 is Mayor.
+    1 entry would count, and 2 would not.
+    Your first choice is Maria Okafor, number 1.
+    At rank 2, Ben Tran, number 2, would not count, because rank 2 is a tie, and this contest stops counting at a tie.
+    At rank 2, Lee Novak, number 3, would not count, because rank 2 is a tie, and this contest stops counting at a tie.
+    Normalized line: 1
+    Contest 3 of 3 is School District 1.
+    The rules here are different.
+    You may use up to 2 ranks.
+    Ties are allowed, and the tied candidates share a choice.
+    You have no ranking yet.
+    Type names or ballot numbers, best first, with a greater-than sign between them.
+    Nothing would count, so this contest would be blank.
+    Normalized line: 0
+    Contest 2 of 3 is Council District 3.
+    The rules here are different.
+    You may use up to 5 ranks.
+    Counting stops at a tie. Nobody in it or after it counts.
+    You have no ranking yet.
+    Type names or ballot numbers, best first, with a greater-than sign between them.
+    Contest 1 of 3 is Mayor.
+    1 entry would count, and 2 would not.
+    Your first choice is Maria Okafor, number 1.
+    At rank 2, Ben Tran, number 2, would not count, because rank 2 is a tie, and this contest stops counting at a tie.
+    At rank 2, Lee Novak, number 3, would not count, because rank 2 is a tie, and this contest stops counting at a tie.
+    Normalized line: 1
+    Contest 2 of 3 is Council District 3.
+    You have no ranking for this contest.
+    Contest 3 of 3 is School District 1.
+    Nothing would count, so this contest would be blank.
+    Normalized line: 0
+    Contest 1, Mayor, would not count in full.
+    Contest 2, Council District 3, would be blank.
+    Contest 3, School District 1, would be blank.
+    You are in contest 2, Council District 3.
+    Practice is over. No vote was cast.
+    Contest 1 of 3 is Mayor.
+    Normalized line: 1
+    Contest 2 of 3 is Council District 3.
+    You have no ranking for this contest.
+    Contest 3 of 3 is School District 1.
+    Normalized line: 0
+
+    """
+  check_ballot("mayor.txt council.txt schools.txt", input, stdout)
+}
+
+test "moving and reviewing wait for an answer, and help tells of them" with scenarios {
+  input = "1>2\nadd okafor\nhill>dan\nnext\nreview\nsam\nhelp\n"
+  stdout = """
+    This is a practice ballot with 3 contests.
+    Type names or ballot numbers, best first, with a greater-than sign between them.
+    Type list for the candidates, next for the next contest, help for more, or done to finish.
+    Contest 1 of 3 is Council District 3.
+    Everything you ranked would count.
+    Your first choice is Jo Backus, number 1.
+    Your second choice is Ann Ruiz, number 2.
+    Normalized line: 1>2
+    Nothing changed.
+    "okafor" does not start any candidate's name.
+    That fits a candidate in contest 2, Mayor.
+    At rank 2, "dan" does not start any candidate's name.
+    That fits a candidate in contest 2, Mayor.
+    Who do you mean? Type a ballot number or a name, 0 for nobody, or undo to cancel.
+    Nothing changed. There is a question to answer first.
+    At rank 2, "dan" does not start any candidate's name.
+    That fits a candidate in contest 2, Mayor.
+    Who do you mean? Type a ballot number or a name, 0 for nobody, or undo to cancel.
+    Nothing changed. There is a question to answer first.
+    At rank 2, "dan" does not start any candidate's name.
+    That fits a candidate in contest 2, Mayor.
+    Who do you mean? Type a ballot number or a name, 0 for nobody, or undo to cancel.
+    1 entry would count, and 1 would not.
+    Your first choice is Sam Hill, number 3.
+    At rank 2, Sam Hill, number 3, would not count, because it repeats a candidate who already counts at an earlier rank.
+    Normalized line: 3
+    Type names or ballot numbers, best first, with a greater-than sign between them.
+    The start of a first or last name is enough.
+    An equals sign ties two candidates, and 0 skips a rank.
+    You can correct a ranking without retyping it. Names work in place of ballot numbers.
+    To add a last choice, type a line like: add 3.
+    To remove a candidate, type a line like: remove 3. For a whole rank: remove rank 2.
+    To move or insert a candidate, type a line like: put 3 at rank 1.
+    To swap two candidates, type a line like: swap 3 and 1.
+    To replace a candidate, type a line like: change 3 to 1. For a whole rank: change rank 2 to 1.
+    Type read to hear your ranking again, or undo to take back your last change.
+    Type list for the candidates, rules for this contest's rules, or done to finish.
+    Type next, back or a line like contest 2 to move, or review to hear the whole ballot.
+    Practice is over. No vote was cast.
+    Contest 1 of 3 is Council District 3.
+    Normalized line: 3
+    Contest 2 of 3 is Mayor.
+    You have no ranking for this contest.
+    Contest 3 of 3 is School District 1.
+    You have no ranking for this contest.
+
+    """
+  check_ballot("council.txt mayor.txt schools.txt", input, stdout)
+}

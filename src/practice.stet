@@ -1,13 +1,15 @@
 // A whole ballot, with a conversation for each contest. The voter is in one of them at a time.
 import ./contest { Contest }
 import ./corrections
+import ./counting
 import ./guide
 import ./names { Name }
 import ./notation
+import ./readback
 import ./session { Session }
 
 // The commands that are about the whole ballot.
-type Command = next | back | contest(typed: Text)
+type Command = next | back | contest(typed: Text) | review
 
 const no_ranking = "You have no ranking for this contest."
 
@@ -39,6 +41,7 @@ fn read_command(input: [u8]) -> Command? {
     ["next"] => :next
     ["back"] => :back
     ["contest", ..] => :contest(words[1..].join(" "))
+    ["review"] => :review
     else => none
   }
 }
@@ -60,6 +63,38 @@ fn Practice.go_to(edit self, index: Size) -> List<Text> {
   sentences
 }
 
+// What the review says of a contest that wouldn't count in full.
+fn shortfall(contest: Contest, session: Session) -> Str? {
+  count = counting.count(contest.rules, session.ballot() else [])
+  if count.ranking.is_empty() { return "would be blank" }
+  if count.outcomes.any(outcome => not outcome.uncounted.is_empty()) {
+    return "would not count in full"
+  }
+
+  none
+}
+
+fn Practice.review(self) -> List<Text> {
+  var sentences = List<Text>(), summary = List<Text>()
+  for index, session in @sessions {
+    contest = @contests.value[index]
+    sentences.push(guide.heading(@contests.value, index))
+    match session.ballot() {
+      some(ballot) => sentences.append(readback.read_back(contest, ballot))
+      none => sentences.push(no_ranking)
+    }
+
+    if shortfall(contest, session) is some(fate) {
+      summary.push("Contest {index + 1}, {contest.title}, {fate}.")
+    }
+  }
+
+  if summary.is_empty() { summary.push("Every contest would count in full.") }
+  sentences.append(summary)
+  sentences.push("You are in contest {@current + 1}, {@contests.value[@current].title}.")
+  sentences
+}
+
 fn Practice.obey(edit self, command: Command) -> List<Text> {
   if @has_open_question() { return @sessions[@current].insist_on_answer() }
 
@@ -72,6 +107,7 @@ fn Practice.obey(edit self, command: Command) -> List<Text> {
       some(index) => @go_to(index)
       none => guide.no_such_contest(@contests.value)
     }
+    :review => @review()
   }
 }
 

@@ -42,7 +42,7 @@ test "a candidate whose name starts with a command can still be ranked" {
 }
 
 test "while a question is open, the ballot's commands are refused as a correction is" {
-  command = each("next", "back", "contest 2", "contest", "contest x")
+  command = each("next", "back", "contest 2", "contest", "contest x", "review")
   expect reply(["1>dan", command]) == reply(["1>dan", "add 2"])
   expect reply(["1>dan", command, "5"]) == reply(["1>5"])
 }
@@ -83,7 +83,7 @@ test "a whole title gets no preference, and a number is never a title" {
 }
 
 test "a ranking may start with a command's word" {
-  line = each("contest > 2", "contest>2", "contest =2", "contest2", "next 2", "next>")
+  line = each("contest > 2", "contest>2", "contest =2", "contest2", "next 2", "next>", "review>")
   expect reply([line])[0].starts_with("At rank 1, ")
 }
 
@@ -127,4 +127,18 @@ test "no contest is named for a number, or an entry that fits two here or nobody
 
   var twice = Practice([samples.mayor(), samples.mayor()])
   expect twice.respond("dan").size == 2
+}
+
+test "the review sums up by what would count, and a skipped rank is no loss" {
+  (line, summary) = each(
+    ("read", "Contest 3, School District 1, would be blank."),
+    ("0", "Contest 3, School District 1, would be blank."),
+    (">>1", "Contest 3, School District 1, would be blank."),
+    ("1=1", "Contest 3, School District 1, would not count in full."),
+    ("1>2>3", "Contest 3, School District 1, would not count in full."),
+    (">1=2", "Every contest would count in full."),
+  )
+  heard = reply(["1", "next", "2", "next", line, "back", "Review"])
+  expect heard.last_items(2) == [summary, "You are in contest 2, Council District 3."]
+  expect heard[heard.size - 3].starts_with(if line == "read" { no_ranking } else { "Normalized" })
 }

@@ -41,6 +41,9 @@ pub fn Session.new(
 
 pub fn Session.has_open_question(self) -> Bool { @pending is not none }
 
+// The ballot as it was typed, if there is one.
+pub fn Session.ballot(self) -> read Ballot? { @history.last() }
+
 pub fn Session.greeting(self) -> List<Text> { guide.greeting(@contest) }
 
 fn explain_doubt(contest: Contest, typed: Str, doubt: Doubt) -> Text {
@@ -134,7 +137,7 @@ fn Session.serve(edit self, request: Request) -> List<Text> {
     :undo => @undo()
     :list => guide.candidates(@contest)
     :rules => guide.rules(@contest.rules)
-    :help => guide.help()
+    :help => guide.help(can_move: @contests.value.size > 1)
     :done | :quit => {
       @is_over = true
       []
