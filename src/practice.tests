@@ -1,4 +1,5 @@
-import ./samples
+import ./counting { Rules }
+import ./samples { are_speakable }
 
 fn ballot() -> Practice {
   files = [samples.mayor_file, samples.council_file, samples.schools_file]
@@ -141,4 +142,143 @@ test "the review sums up by what would count, and a skipped rank is no loss" {
   heard = reply(["1", "next", "2", "next", line, "back", "Review"])
   expect heard.last_items(2) == [summary, "You are in contest 2, Council District 3."]
   expect heard[heard.size - 3].starts_with(if line == "read" { no_ranking } else { "Normalized" })
+}
+
+// What a voter may type within a contest.
+table Line   | typed: Str {
+  numbers    | "1>2>3"
+  skipping   | ">2>>3"
+  tie        | "1=2"
+  repeat     | "3>3>1"
+  nobody     | "0"
+  ruiz       | "ruiz"
+  only_mayor | "2>dan"
+  add        | "add 2"
+  add_hill   | "add hill"
+  remove     | "remove rank 1"
+  undo       | "undo"
+  read       | "read"
+  rules      | "rules"
+  list       | "list"
+}
+
+type Position = Int where 0 <= it <= 4
+type Step = within(Line) | next | back | go(Position) | review
+
+// A plain model of the ballot, written from the ticket. Each contest is practiced alone.
+data Model { titles: List<Text>, alone: List<Session>, at: Int = 0 }
+
+fn Model.heading(self, at: Int) -> Text { "Contest {at + 1} of 3 is {@titles[at]}." }
+
+fn Model.arrive(edit self, at: Int) -> List<Text> {
+  left = @alone[@at].respond("rules")
+  @at = at
+  differing = @alone[at].respond("rules").filter(line => not left.has(line))
+  var heard: List<Text> = [@heading(at)]
+  if differing.size > 0 { heard.push("The rules here are different.") }
+  heard + differing + @alone[at].respond("read")
+}
+
+fn Model.review(edit self) -> List<Text> {
+  var heard = List<Text>(), summary = List<Text>()
+  for at in 0..3 {
+    var read = @alone[at].respond("read")
+    if read[0] == "You have no ranking yet." { read = ["You have no ranking for this contest."] }
+    heard.push(@heading(at))
+    heard.append(read)
+    if not read.any(line => line.starts_with("Your first choice")) {
+      summary.push("Contest {at + 1}, {@titles[at]}, would be blank.")
+    } else if read.any(line => line.contains("would not count, because")) {
+      summary.push("Contest {at + 1}, {@titles[at]}, would not count in full.")
+    }
+  }
+
+  if summary.size == 0 { summary = ["Every contest would count in full."] }
+  heard + summary + ["You are in contest {@at + 1}, {@titles[@at]}."]
+}
+
+fn Model.take_step(edit self, step: Step) -> List<Text> {
+  match step {
+    :within(line) => @alone[@at].respond(line.typed)
+    _ if @alone[@at].has_open_question() => @alone[@at].respond("add 1")
+    :next if @at == 2 => ["This is the last contest. Type review to hear the whole ballot."]
+    :back if @at == 0 => ["This is the first contest."]
+    :next => @arrive(@at + 1)
+    :back => @arrive(@at - 1)
+    :go(0 | 4) => [
+      "Nothing changed.",
+      "To go to a contest, type a line like: contest 2.",
+      @heading(0),
+      @heading(1),
+      @heading(2),
+    ]
+    :go(position) => @arrive(position - 1)
+    :review => @review()
+  }
+}
+
+fn Model.farewell(self) -> List<Text> {
+  var heard: List<Text> = ["Practice is over. No vote was cast."]
+  for at, session in @alone {
+    heard.push(@heading(at))
+    heard.push(session.farewell().get(1) else "You have no ranking for this contest.")
+  }
+
+  heard
+}
+
+test "apart from hints, each contest goes as it would alone" (
+  rules: [Rules; 3],
+  steps: List<Step>,
+) {
+  var contests = ballot().contests.into_owned()
+  for at in 0..3 { contests[at].rules = rules[at] }
+
+  var practice = Practice(contests)
+  var model = Model {
+    titles: contests.map(contest => contest.title),
+    alone: contests.map(contest => Session(contest)),
+  }
+
+  for step in steps {
+    typed = match step {
+      :within(line) => "{line.typed}"
+      :next => "next"
+      :back => "back"
+      :go(position) => "contest {position}"
+      :review => "review"
+    }
+
+    heard = practice.respond(typed).filter(line => line != in_mayor and line != in_council)
+    expect heard == model.take_step(step)
+    expect practice.farewell() == model.farewell()
+    expect practice.has_open_question() == model.alone.any(session => session.has_open_question())
+  }
+}
+
+test "any title and typed line are spoken as plain text" (title: Text, typed: Text) {
+  // A title that can't be spoken is refused with its file.
+  file = samples.council_file.replace("Council District 3", title)
+  other = contest.parse(file) catch _ { contest.parse(samples.council_file) }
+  var practice = Practice([samples.mayor(), other])
+  expect are_speakable(practice.greeting())
+
+  lines: List<Text> = [
+    "back",
+    "help",
+    "hill",
+    "next",
+    "undo",
+    "next",
+    "next",
+    "1=1",
+    "review",
+    "contest {typed}",
+    "contest",
+    typed,
+    "review",
+  ]
+  for line in lines {
+    expect are_speakable(practice.respond(line)) and are_speakable(practice.farewell())
+  }
 }

@@ -1,4 +1,4 @@
-// Samples that several modules' tests share.
+// Samples and checks that several modules' tests share.
 import unicode
 import ./contest { Contest }
 import ./counting { Rules }
@@ -76,4 +76,17 @@ pub fn all_chars() -> List<Char> {
   }
 
   chars
+}
+
+// The contest file and the questions rely on `is_unsafe_to_print`, so this lists the codes too.
+pub fn is_speakable(sentence: Str) -> Bool {
+  not sentence.is_blank() and sentence.char_list().all(c => {
+    code = Int(c)
+    not c.is_unsafe_to_print()
+      and code is not 0..=0x1f | 0x7f..=0x9f | 0x2028..=0x202e | 0x2066..=0x2069
+  })
+}
+
+pub fn are_speakable(sentences: [Text]) -> Bool {
+  sentences.all(sentence => is_speakable(sentence))
 }

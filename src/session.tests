@@ -1,5 +1,5 @@
 import ./counting { Candidate, GapRule, RankLimit, RepeatRule, Rules, TieRule }
-import ./samples { mayor }
+import ./samples { are_speakable, is_speakable, mayor }
 
 // Types each line, and returns the reply to the last one.
 fn reply(lines: [Str]) -> List<Text> {
@@ -168,17 +168,6 @@ const endings: List<Text> = [
 
 type Opening = Int where 0 <= it < 16
 type Ending = Int where 0 <= it < 12
-
-// The contest file and the questions rely on `is_unsafe_to_print`, so this lists the codes too.
-fn is_speakable(sentence: Str) -> Bool {
-  not sentence.is_blank() and sentence.char_list().all(c => {
-    code = Int(c)
-    not c.is_unsafe_to_print()
-      and code is not 0..=0x1f | 0x7f..=0x9f | 0x2028..=0x202e | 0x2066..=0x2069
-  })
-}
-
-fn are_speakable(sentences: [Text]) -> Bool { sentences.all(sentence => is_speakable(sentence)) }
 
 test "any conversation is plain text, and a refusal changes nothing" (
   rules: Rules,

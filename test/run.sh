@@ -31,3 +31,20 @@ code=0
 echo person | "$PROGRAM" contest > out || code=$?
 expect_equal "the exit code after an unanswered question" "$code" 1
 expect_equal "the question" "$(grep -c 'fits 1000 candidates' out)" 1
+
+# A ballot of 200 such contests. Each is ranked in turn, and the last has the long ranking.
+set -- $(yes contest | head -n 200)
+{
+  for position in $(seq 199); do printf '%s\nnext\n' "$position"; done
+  cat ranking
+  printf 'review\ncontest large\ncontest 7\n'
+} | "$PROGRAM" "$@" > out
+expect_equal "the review's summary" "$(grep '^Contest [0-9]*, ' out)" \
+  "Contest 200, Large, would not count in full."
+expect_equal "reasons, with the review's" "$(grep -c 'would not count, because' out)" 198000
+expect_equal "the farewell's lines" "$(tail -n 400 out | sed -n 's/^Normalized line: //p')" \
+  "$(seq 199; echo "$line")"
+
+printf 'contest: Small\nties: stop\nskipped ranks: stop\nrepeats: stop\ncandidate: Ann\n' > small
+printf 'n1000x\nundo\n' | "$PROGRAM" small "$@" > out
+expect_equal "hints" "$(grep -c '^That fits a candidate in contest' out)" 200
