@@ -1,4 +1,5 @@
 // A whole ballot, with a conversation for each contest. The voter is in one of them at a time.
+import unicode
 import ./contest { Contest }
 import ./corrections
 import ./counting
@@ -7,6 +8,8 @@ import ./names { Name }
 import ./notation
 import ./readback
 import ./session { Session }
+
+part moves
 
 // The commands that are about the whole ballot.
 type Command = next | back | contest(typed: Text) | review
@@ -18,9 +21,23 @@ pub type Practice {
   sessions: List<Session>,          // one for each contest
   current: Size = 0,
 }
+  claim @current < @sessions.size
+    and @sessions.size == @contests.value.size
+    and every i in 0..@sessions.size {
+      @sessions[i].contest == @contests.value[i] and @sessions[i].contests == @contests
+    }
+
+  // No question is left behind, so the current contest decides the exit code.
+  claim every i in 0..@sessions.size {
+    if @sessions[i].has_open_question() { i == @current }
+  }
+  claim every method { @contests == old @contests }
 
 pub fn Practice.new(take contests: List<Contest>) -> Practice {
   require contests.size > 0
+
+  claim result.contests.value == old contests and result.current == 0
+  claim every session in result.sessions { session.ballot() is none }
 
   shared = Frozen.of(contests)
   sessions = shared.value.map(contest => Session(contest, shared))
@@ -36,6 +53,9 @@ pub fn Practice.greeting(self) -> List<Text> {
 }
 
 fn read_command(input: [u8]) -> Command? {
+  // A normalized line starts with a digit, and must never be taken for a command.
+  claim if input.size > 0 and input[0].is_digit() { result is none }
+
   words = try corrections.command_words(try input.utf8())
   match words {
     ["next"] => :next
@@ -48,12 +68,37 @@ fn read_command(input: [u8]) -> Command? {
 
 // Titles are looked up just as names are, with a contest's position for its number.
 fn find_contest(contests: [Contest], typed: Str) -> Size? {
+  spec entry = unicode.trim(typed)
+
+  claim if result is some(index) { index < contests.size }
+
+  // A number is a position, whatever the titles are.
+  claim if notation.is_number(entry) {
+    every i in 0..contests.size {
+      (result == some(i)) == (entry.parse_digits(10) == some(i + 1))
+    }
+  }
+
+  // Anything else means a contest exactly when it fits that title and no other.
+  claim if not notation.is_number(entry) {
+    every i in 0..contests.size {
+      (result == some(i))
+        == (entry.size > 0 and not notation.has_stray_code(entry) and every j in 0..contests.size {
+          names.fits(Name(entry), Name(contests[j].title)) == (j == i)
+        })
+    }
+  }
+
   titles = contests.map(contest => Name(contest.title))
   number = notation.identify(titles, typed) catch _ { return none }
   (try number) - 1
 }
 
 fn Practice.go_to(edit self, index: Size) -> List<Text> {
+  proved require index < @sessions.size and not @has_open_question()
+
+  claim @sessions == old @sessions and is_arrival(old self, self, index, result)
+
   var sentences: List<Text> = [guide.heading(@contests.value, index)]
   sentences.append(
     guide.changed_rules(@contests.value[@current].rules, @contests.value[index].rules)
@@ -96,6 +141,8 @@ fn Practice.review(self) -> List<Text> {
 }
 
 fn Practice.obey(edit self, command: Command) -> List<Text> {
+  claim @sessions == old @sessions and is_obeyed(old self, self, command, result)
+
   if @has_open_question() { return @sessions[@current].insist_on_answer() }
 
   match command {
@@ -112,11 +159,42 @@ fn Practice.obey(edit self, command: Command) -> List<Text> {
 }
 
 pub fn Practice.respond(edit self, input: [u8]) -> List<Text> {
+  spec here = old @current
+
+  // Any line but the ballot's own commands is a turn in the current contest's conversation.
+  claim if @sessions.size > 1 and read_command(input) is some(command) {
+    @sessions == old @sessions and is_obeyed(old self, self, command, result)
+  } else {
+    @current == here
+      and session.is_turn(
+        old @sessions[here],
+        @sessions[here],
+        unicode.trim(input.utf8() else ""),
+        result,
+      )
+  }
+
+  // Whatever the line was, no other contest changes, and the voter hears of any move.
+  claim every i in 0..@sessions.size { i == here or @sessions[i] == old @sessions[i] }
+  claim @current == here
+    or (@sessions == old @sessions
+      and result.size > 0
+      and result[0] == spoken_heading(@contests.value, @current))
+
   if @sessions.size > 1 and read_command(input) is some(command) { return @obey(command) }
   @sessions[@current].respond(input)
 }
 
 pub fn Practice.farewell(self) -> List<Text> {
+  claim if @sessions.size == 1 {
+    result == @sessions[0].farewell()
+  } else {
+    result.size == 2 * @sessions.size + 1 and every i in 0..@sessions.size {
+      result[2 * i + 1] == spoken_heading(@contests.value, i)
+        and result[2 * i + 2] == (@sessions[i].closing_sentence() else no_ranking)
+    }
+  }
+
   if @sessions.size == 1 { return @sessions[0].farewell() }
 
   var sentences: List<Text> = [guide.practice_is_over]

@@ -18,9 +18,10 @@ data Pending { entries: Entries, question: Question }
 type Request = read | undo | list | rules | help | done | quit
 
 pub type Session {
-  contest: Contest,
-  contests: Frozen<List<Contest>>,  // all that are on the ballot, for hints about the wrong one
-  history: List<Ballot> = [],       // the last one is the current ballot
+  pub readonly contest: Contest,
+  // all that are on the ballot, for hints about the wrong one
+  pub readonly contests: Frozen<List<Contest>>,
+  history: List<Ballot> = [],  // the last one is the current ballot
   pending: Pending? = none,
   pub readonly is_over: Bool = false,
 }
@@ -228,6 +229,14 @@ pub fn Session.respond(edit self, input: [u8]) -> List<Text> {
 // An earlier ranking's line is withheld after one that wasn't understood, or it would pass for
 // that.
 pub fn Session.closing_sentence(self) -> Text? {
+  claim if @pending is not none {
+    result is some(sentence) and not sentence.starts_with("Normalized line")
+  } else if @history.last() is some(ballot) {
+    result == some(readback.normalized_sentence(counting.count(@contest.rules, ballot).ranking))
+  } else {
+    result is none
+  }
+
   if @has_open_question() {
     return "Your last ranking was not understood, so there is no normalized line."
   }

@@ -55,7 +55,7 @@ spec fn is_undone(before: Session, after: Session) -> Bool {
 }
 
 // The voter hears the open question, or else the readback of the current ballot.
-spec fn tells_state(session: Session, sentences: [Text]) -> Bool {
+pub spec fn tells_state(session: Session, sentences: [Text]) -> Bool {
   if session.pending is some(pending) {
     sentences == ask(session.contest, session.contests.value, pending.question)
   } else if session.history.last() is some(ballot) {
@@ -110,7 +110,7 @@ spec fn is_served(before: Session, after: Session, request: Request, sentences: 
 }
 
 // `line` is what was typed, less the spaces around it. It's empty for a line that isn't UTF-8.
-spec fn is_turn(before: Session, after: Session, line: Str, sentences: [Text]) -> Bool {
+pub spec fn is_turn(before: Session, after: Session, line: Str, sentences: [Text]) -> Bool {
   if line.size == 0 {
     is_unchanged(before, after)
   } else if Request.from_name(line.lower_ascii()) is some(request) {
