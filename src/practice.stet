@@ -108,30 +108,73 @@ fn Practice.go_to(edit self, index: Size) -> List<Text> {
   sentences
 }
 
-// What the review says of a contest that wouldn't count in full.
-fn shortfall(contest: Contest, session: Session) -> Str? {
-  count = counting.count(contest.rules, session.ballot() else [])
-  if count.ranking.is_empty() { return "would be blank" }
-  if count.outcomes.any(outcome => not outcome.uncounted.is_empty()) {
-    return "would not count in full"
+fn Practice.review_of(self, index: Size) -> List<Text> {
+  require index < @sessions.size
+
+  claim result.size > 0 and result[0] == spoken_heading(@contests.value, index)
+  claim match @sessions[index].ballot() {
+    some(_) =>
+      @sessions[index].has_open_question() or session.tells_state(@sessions[index], result[1..])
+    none => result.size == 2 and result[1] == "You have no ranking for this contest."
   }
 
-  none
+  var sentences: List<Text> = [guide.heading(@contests.value, index)]
+  match @sessions[index].ballot() {
+    some(ballot) => sentences.append(readback.read_back(@contests.value[index], ballot))
+    none => sentences.push(no_ranking)
+  }
+
+  sentences
+}
+
+// What the review's summary says of a contest, unless it would count in full.
+fn Practice.shortfall(self, index: Size) -> Text? {
+  require index < @sessions.size
+
+  spec session = @sessions[index]
+  spec typed = session.ballot() else []
+  spec counted = counting.count(session.contest.rules, typed).ranking.sum(choice => choice.size)
+  spec label = "Contest " + decimal(index + 1) + ", " + session.contest.title.bytes
+
+  claim match result {
+    some(sentence) if counted == 0 => sentence == label + ", would be blank."
+    some(sentence) =>
+      counted < typed.sum(marks => marks.size) and sentence == label + ", would not count in full."
+    none => counted > 0 and counted == typed.sum(marks => marks.size)
+  }
+
+  contest = @contests.value[index]
+  count = counting.count(contest.rules, @sessions[index].ballot() else [])
+  proof readback.outcomes_add_up(count.outcomes, typed)
+  proof readback.choices_match_outcomes(count.outcomes)
+  if count.ranking.is_empty() {
+    return "Contest {index + 1}, {contest.title}, would be blank."
+  }
+
+  if count.outcomes.all(outcome => outcome.uncounted.is_empty()) { return none }
+  "Contest {index + 1}, {contest.title}, would not count in full."
 }
 
 fn Practice.review(self) -> List<Text> {
-  var sentences = List<Text>(), summary = List<Text>()
-  for index, session in @sessions {
-    contest = @contests.value[index]
-    sentences.push(guide.heading(@contests.value, index))
-    match session.ballot() {
-      some(ballot) => sentences.append(readback.read_back(contest, ballot))
-      none => sentences.push(no_ranking)
-    }
+  spec indexes = range_list(0, @sessions.size)
+  spec shortfalls = indexes.filter_map(index => @shortfall(index))
 
-    if shortfall(contest, session) is some(fate) {
-      summary.push("Contest {index + 1}, {contest.title}, {fate}.")
-    }
+  claim result.size > 0
+    and result[..result.size - 1]
+      == indexes.flat_map(index => @review_of(index))
+        + (if shortfalls.size == 0 { ["Every contest would count in full."] } else { shortfalls })
+  claim result.size > 0
+    and result[result.size - 1]
+      == "You are in contest "
+        + decimal(@current + 1)
+        + ", "
+        + @contests.value[@current].title.bytes
+        + "."
+
+  var sentences = List<Text>(), summary = List<Text>()
+  for index in 0..@sessions.size {
+    sentences.append(@review_of(index))
+    if @shortfall(index) is some(sentence) { summary.push(sentence) }
   }
 
   if summary.is_empty() { summary.push("Every contest would count in full.") }

@@ -60,6 +60,15 @@ fn explain_doubt(contest: Contest, typed: Str, doubt: Doubt) -> Text {
 
 // An entry that fits nobody here may have been meant for another contest.
 fn wrong_contest_hints(contests: [Contest], question: Question) -> List<Text> {
+  claim result
+    == if contests.size > 1
+        and question.doubt is :no_such_name
+        and not notation.has_stray_code(question.typed) {
+          spoken_hints(contests, Name(question.typed))
+        } else {
+          []
+        }
+
   if contests.size < 2 or question.doubt is not :no_such_name { return [] }
   if notation.has_stray_code(question.typed) { return [] }
 

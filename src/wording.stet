@@ -120,7 +120,7 @@ spec fn names_the_limit(rules: Rules, reason: Reason) -> Bool {
   }
 }
 
-proof fn outcomes_add_up(outcomes: [Outcome], ballot: [List<Candidate>]) {
+pub proof fn outcomes_add_up(outcomes: [Outcome], ballot: [List<Candidate>]) {
   require outcomes.size == ballot.size
   require every i in 0..ballot.size {
     outcomes[i].counted.size + outcomes[i].uncounted.size == ballot[i].size
@@ -135,7 +135,7 @@ spec fn choices_of(outcomes: [Outcome]) -> [List<Candidate>] {
   outcomes.map(outcome => outcome.counted).filter(counted => counted.size > 0)
 }
 
-proof fn choices_match_outcomes(outcomes: [Outcome]) {
+pub proof fn choices_match_outcomes(outcomes: [Outcome]) {
   decreases outcomes.size
   claim choices_of(outcomes).size == choices_in(outcomes)
   claim choices_of(outcomes).sum(choice => choice.size)
