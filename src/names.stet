@@ -164,3 +164,13 @@ pub fn matches(names: [Name], fragment: Name) -> List<Candidate> {
 
   found
 }
+
+// This goes through `matches`, since ranking by name is a tenth slower if `fits` has another
+// caller.
+pub fn fits_anyone(names: [Name], fragment: Name) -> Bool {
+  claim result == any name in names { fits(fragment, name) }
+
+  found = matches(names, fragment)
+  prove if found.size > 0 { fits(fragment, names[found[0] - 1]) }
+  not found.is_empty()
+}

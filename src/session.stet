@@ -75,7 +75,9 @@ fn wrong_contest_hints(contests: [Contest], question: Question) -> List<Text> {
   fragment = Name(question.typed)
   var sentences = List<Text>()
   for index, contest in contests {
-    if contest.candidates.any(name => names.fits(fragment, name)) {
+    invariant sentences == spoken_hints(contests[..index], fragment)
+
+    if names.fits_anyone(contest.candidates, fragment) {
       sentences.push("That fits a candidate in contest {index + 1}, {contest.title}.")
     }
   }
