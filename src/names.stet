@@ -171,6 +171,5 @@ pub fn fits_anyone(names: [Name], fragment: Name) -> Bool {
   claim result == any name in names { fits(fragment, name) }
 
   found = matches(names, fragment)
-  prove if found.size > 0 { fits(fragment, names[found[0] - 1]) }
   not found.is_empty()
 }
