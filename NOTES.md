@@ -66,16 +66,14 @@ None.
 
 With several contests:
 - `next`, `back`, `contest` and `review` ignore case and win over names, so `back>` and `contest > 2`
-  are rankings. With one contest they're just names. While a question is open, all four are refused
-  as a correction is.
+  are rankings. With one contest they're just names.
 - `next` in the last contest, or `back` in the first, only says that it's the last or the first.
-- A number after `contest` is a position, even if a title has that number. Anything else has to fit
-  just one title, as it would a name. It isn't divided at a `>` or `=`, which is just punctuation.
+- A number after `contest` is a position, even if a title has that number. A fragment of a title isn't
+  divided at a `>` or `=`, which is just punctuation there.
 - If `contest` means no single contest, nothing changes, and every heading is given.
-- On arrival come the heading, any lines of `rules` that differ from those of the contest just left,
-  and what `read` would say. Going to the current contest is an arrival too.
-- Each time that an entry is said to start no candidate's name, every contest where it fits anyone is
-  named, in order. A ballot number that's too high gets no such hint.
+- Going to the current contest is an arrival too, with its heading and what `read` would say.
+- The hint about another contest comes each time that its question is repeated. A ballot number that's
+  too high gets no such hint.
 - The review calls a contest blank if nothing in it would count, whether or not it's ranked. Any other
   "would not count in full" if an entry wouldn't count, even a doubled one. A skipped rank is no entry.
 - The files are read in order, and the first that's wrong is named, with no greeting. A file that's

@@ -42,8 +42,8 @@ Corrections take names or ballot numbers too:
 The other commands are `undo`, `read` (the ranking again), `list` (the candidates), `rules`, `help`,
 and `done` or `quit`.
 
-The normalized line has only what counts, by ballot number. It's `0` if nothing does. It's also the
-last thing printed, so a script can write:
+The normalized line has only what counts, by ballot number. It's `0` if nothing does. With one contest
+it's also the last thing printed, so a script can write:
 
     echo 'mar>>ben>mar' | out/readback examples/willow-creek.txt | tail -n 1
 
@@ -52,6 +52,22 @@ was refused leaves the ranking before it in place.
 
 The exit code is 1 if a question was left unanswered, 2 for a wrong command line or contest file, and
 3 if input or output failed.
+
+## A whole ballot
+Give several contest files, in ballot order:
+
+    out/readback examples/willow-creek.txt examples/willow-creek-schools.txt
+
+Each contest has its own candidates, rules, ranking and undo, and the commands above act on the one
+that you're in. There are four more, which wait until any open question is answered:
+
+- `next` and `back` move by one contest.
+- `contest 2` goes by position, and `contest sch` to the only title that fits, as a name would.
+- `review` reads back every contest, and says which would be blank or would not count in full.
+
+On arrival you hear where you are, any rules that differ from those of the contest that you left, and
+your ranking there. If an entry fits nobody in your contest, you're told each contest where it does.
+The farewell gives each contest's heading, and then its normalized line or why it has none.
 
 ## The contest file
 Each line is a setting, a colon and a value, and `#` begins a comment line. See
@@ -92,8 +108,8 @@ These are proved for every contest and every typed line. Each says where its pro
   from, a sentence for each lost mark and skipped rank, the normalized line, and nothing else.
 - **The normalized line.** However the ballot was made, typing its normalized line gives the same
   effective ranking, with no question. The exception is a lone number typed while a question is
-  open, which answers it. The farewell ends with the current ballot's line, and has none while a
-  question is open.
+  open, which answers it. The farewell gives each contest's current line, and none for one with
+  an open question.
 - **Corrections.** One that's accepted makes just the change that its words ask for, and one that's
   refused changes nothing. `remove` and `put` of a candidate leave everyone else's order and ties
   alone, and open no gap. Once it's understood, a correction is refused only for a candidate or a
@@ -105,6 +121,18 @@ These are proved for every contest and every typed line. Each says where its pro
   with `=` and no `>` that's taken as a ranking while a question is open is first announced as a new
   ranking. The main loop passes on each line as it was read, and prints only the greeting, each reply
   and the farewell.
+- **Several contests.** A line changes no contest but the current one, and there it follows the rules
+  above, unless it's taken for a move or a review. Those change no ranking, and are refused while a
+  question is open. A move goes where it was asked to, and gives that contest's heading first and its
+  readback last. A number after `contest` is a position, and a fragment means a contest exactly when
+  it fits that title and no other, and has no stray control code. Which lines are taken for the four
+  commands is only tested, except that one that starts with a digit never is. So is which rules are
+  said to differ.
+- **The review.** It gives each heading in order, with the readback that the contest has alone. It
+  calls a contest blank exactly when no mark counts, and says that it would not count in full exactly
+  when some marks count and some don't. It ends with where you are.
+- **Hints.** The contests found for an entry that fits nobody here are just those where it fits anyone,
+  in order. That the hints follow each such question and refusal is only tested.
 
 The proofs are about calls that return, so it isn't proved that the program never crashes. Indexes
 and sums that the compiler couldn't prove safe are checked at run time.
@@ -115,9 +143,10 @@ Only tested:
   titles, names and typed lines, and with each control code in each of those.
 - That a whole name fits wherever its spaces and hyphens are put or left out, with drawn names and
   with letters of every script.
-- The contest file, the exit codes, and the wording of the greeting, `list`, `rules`, `help`,
+- The contest files, the exit codes, and the wording of the greeting, `list`, `rules`, `help`,
   questions and refusals.
-- Size: a script runs 1,000 candidates and a line of 100,000 entries through the built program.
+- Size: a script runs 1,000 candidates and a line of 100,000 entries through the built program, alone
+  and on a ballot of 200 such contests.
 
-Counting with its reasons, corrections and the conversation are also each compared with a plain
-model. It hasn't been tried with a real screen reader.
+Counting with its reasons, corrections, the conversation and a whole ballot are also each compared
+with a plain model. It hasn't been tried with a real screen reader.
