@@ -1,7 +1,11 @@
 # Notes
 
 ## Open questions
-None.
+- With ten or more candidates, should `12` be candidate 12, or `1>2` from a number pad? The number pad
+  ticket says `1>2`. But `12` is also the normalized line for candidate 12 alone, and rule 3 says that
+  it reads back the same. So a line that is one of the contest's ballot numbers, with no 0 in front,
+  still means that candidate. With twelve candidates that's just `10`, `11` and `12`, and `120` gives
+  `1>2`. To read those by digit too, the normalized line would have to change, say to `12>`.
 
 ## Rules that must always hold
 1. A name fragment that fits two candidates, in either way, is never guessed.
@@ -22,6 +26,8 @@ None.
     line in the farewell is the same as well.
 11. I never change contests without hearing where I am, and a fragment that fits two titles is never
     guessed.
+12. A digit that's too high in a number pad line is asked about, and never dropped.
+13. A line with a name, a sign or a command in it is never read one digit to a rank.
 
 ## Other rules that a user would notice
 - A whole name gets no preference: `lee` is asked about if there's both a Lee and a Leena.
@@ -34,8 +40,10 @@ None.
 - An entry with a comma, semicolon, slash or less-than sign that fits nobody gets the hint about the
   greater-than sign, as one with a space does. The wide, small and upright forms of those signs count
   as the same signs, and so do the Arabic comma and semicolon and the ideographic comma.
-- An entry of just the digits 0 to 9 is a ballot number. Any other entry with no letter, such as
-  `3.`, fits nobody, even if a name has those digits.
+- A line of two or more of the digits 0 to 9 has one rank for each digit, unless it answers a question
+  or is a ballot number as the open question above says. Any space at its ends is ignored, even a tab.
+- Otherwise an entry of just the digits 0 to 9 is one ballot number. Any other entry with no letter,
+  such as `3.`, fits nobody, even if a name has those digits.
 - An entry with a control code in it, such as an arrow key sends, or with U+FFFD, fits nobody. A tab
   is just a space.
 - A contest chooses from just the options for ties, skipped ranks and repeats that README.md lists.
