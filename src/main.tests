@@ -4,6 +4,17 @@ import ./samples
 
 const example: [u8] = embed "../examples/willow-creek.txt"
 
+const strict_file = """
+  contest: Auditor
+  ties: allow
+  skipped ranks: stop
+  repeats: stop
+  candidate: Ana Cole
+  candidate: Raj Patel
+  candidate: Tom Fox
+  candidate: Uma Singh
+  """
+
 fn with_tool(scene: fn()) {
   scenarios.run(
     main,
@@ -15,6 +26,7 @@ fn with_tool(scene: fn()) {
       ("mayor.txt", samples.mayor_file),
       ("council.txt", samples.council_file),
       ("schools.txt", samples.schools_file),
+      ("strict.txt", strict_file),
       ("auditor.txt", "contest: Auditor\nties: stop\nskipped ranks: stop\ncandidate: Pat Cole\n"),
     ],
     scene,
@@ -615,4 +627,205 @@ test "moving and reviewing wait for an answer, and help tells of them" with scen
 
     """
   check_ballot("council.txt mayor.txt schools.txt", input, stdout)
+}
+
+test "a line of digits is a ranking" with scenarios {
+  input = "312\n"
+  stdout = """
+    This is a practice ballot for Mayor.
+    Type names or ballot numbers, best first, with a greater-than sign between them.
+    Type list for the candidates, help for more, or done to finish.
+    Everything you ranked would count.
+    Your first choice is Lee Novak, number 3.
+    Your second choice is Maria Okafor, number 1.
+    Your third choice is Ben Tran, number 2.
+    Normalized line: 3>1>2
+    Practice is over. No vote was cast.
+    Normalized line: 3>1>2
+
+    """
+  check_ballot("mayor.txt", input, stdout)
+}
+
+test "a 0 among the digits skips a rank" with scenarios {
+  input = "301\n03\n1002\n00\n"
+  stdout = """
+    This is a practice ballot for Mayor.
+    Type names or ballot numbers, best first, with a greater-than sign between them.
+    Type list for the candidates, help for more, or done to finish.
+    Everything you ranked would count.
+    Your first choice is Lee Novak, number 3.
+    Your second choice is Maria Okafor, number 1, moved up from rank 3.
+    Rank 2 is skipped.
+    Normalized line: 3>1
+    Everything you ranked would count.
+    Your first choice is Lee Novak, number 3, moved up from rank 2.
+    Rank 1 is skipped.
+    Normalized line: 3
+    1 entry would count, and 1 would not.
+    Your first choice is Maria Okafor, number 1.
+    Rank 2 is skipped.
+    Rank 3 is skipped.
+    At rank 4, Ben Tran, number 2, would not count, because ranks 2 and 3 are skipped, and this contest stops counting at two skipped ranks in a row.
+    Normalized line: 1
+    Nothing would count, so this contest would be blank.
+    Normalized line: 0
+    Practice is over. No vote was cast.
+    Normalized line: 0
+
+    """
+  check_ballot("mayor.txt", input, stdout)
+}
+
+test "a doubled digit is a repeat, and a line of digits is one step for undo" with scenarios {
+  input = "112345\n  21 \nundo\n"
+  stdout = """
+    This is a practice ballot for Mayor.
+    Type names or ballot numbers, best first, with a greater-than sign between them.
+    Type list for the candidates, help for more, or done to finish.
+    4 entries would count, and 2 would not.
+    Your first choice is Maria Okafor, number 1.
+    Your second choice is Ben Tran, number 2, moved up from rank 3.
+    Your third choice is Lee Novak, number 3, moved up from rank 4.
+    Your fourth choice is Dana Kim, number 4, moved up from rank 5.
+    At rank 2, Maria Okafor, number 1, would not count, because it repeats a candidate who already counts at an earlier rank.
+    At rank 6, Daniel Ruiz, number 5, would not count, because this contest has only 5 ranks.
+    Normalized line: 1>2>3>4
+    Everything you ranked would count.
+    Your first choice is Ben Tran, number 2.
+    Your second choice is Maria Okafor, number 1.
+    Normalized line: 2>1
+    Undone.
+    4 entries would count, and 2 would not.
+    Your first choice is Maria Okafor, number 1.
+    Your second choice is Ben Tran, number 2, moved up from rank 3.
+    Your third choice is Lee Novak, number 3, moved up from rank 4.
+    Your fourth choice is Dana Kim, number 4, moved up from rank 5.
+    At rank 2, Maria Okafor, number 1, would not count, because it repeats a candidate who already counts at an earlier rank.
+    At rank 6, Daniel Ruiz, number 5, would not count, because this contest has only 5 ranks.
+    Normalized line: 1>2>3>4
+    Practice is over. No vote was cast.
+    Normalized line: 1>2>3>4
+
+    """
+  check_ballot("mayor.txt", input, stdout)
+}
+
+test "a digit that's too high is asked about, and the answer is one number" with scenarios {
+  input = "172\n45\n4\n96\n"
+  stdout = """
+    This is a practice ballot for Mayor.
+    Type names or ballot numbers, best first, with a greater-than sign between them.
+    Type list for the candidates, help for more, or done to finish.
+    At rank 2, "7" is not a ballot number. The highest is 5.
+    Who do you mean? Type a ballot number or a name, 0 for nobody, or undo to cancel.
+    At rank 2, "45" is not a ballot number. The highest is 5.
+    Who do you mean? Type a ballot number or a name, 0 for nobody, or undo to cancel.
+    Everything you ranked would count.
+    Your first choice is Maria Okafor, number 1.
+    Your second choice is Dana Kim, number 4.
+    Your third choice is Ben Tran, number 2.
+    Normalized line: 1>4>2
+    At rank 1, "9" is not a ballot number. The highest is 5.
+    Who do you mean? Type a ballot number or a name, 0 for nobody, or undo to cancel.
+    Practice is over. No vote was cast.
+    Your last ranking was not understood, so there is no normalized line.
+
+    """
+  check_ballot("mayor.txt", input, stdout, exit_code: 1)
+}
+
+test "digits are one number in a correction, or beside a sign or a space" with scenarios {
+  input = "21\nadd 34\nput 3 at rank 01\n31>2\nundo\n31 2\nundo\n"
+  stdout = """
+    This is a practice ballot for Mayor.
+    Type names or ballot numbers, best first, with a greater-than sign between them.
+    Type list for the candidates, help for more, or done to finish.
+    Everything you ranked would count.
+    Your first choice is Ben Tran, number 2.
+    Your second choice is Maria Okafor, number 1.
+    Normalized line: 2>1
+    Nothing changed.
+    "34" is not a ballot number. The highest is 5.
+    Everything you ranked would count.
+    Your first choice is Lee Novak, number 3.
+    Your second choice is Ben Tran, number 2.
+    Your third choice is Maria Okafor, number 1.
+    Normalized line: 3>2>1
+    At rank 1, "31" is not a ballot number. The highest is 5.
+    Who do you mean? Type a ballot number or a name, 0 for nobody, or undo to cancel.
+    Undone.
+    Everything you ranked would count.
+    Your first choice is Lee Novak, number 3.
+    Your second choice is Ben Tran, number 2.
+    Your third choice is Maria Okafor, number 1.
+    Normalized line: 3>2>1
+    At rank 1, "31 2" does not start any candidate's name. In a ranking, choices need a greater-than sign between them.
+    Who do you mean? Type a ballot number or a name, 0 for nobody, or undo to cancel.
+    Undone.
+    Everything you ranked would count.
+    Your first choice is Lee Novak, number 3.
+    Your second choice is Ben Tran, number 2.
+    Your third choice is Maria Okafor, number 1.
+    Normalized line: 3>2>1
+    Practice is over. No vote was cast.
+    Normalized line: 3>2>1
+
+    """
+  check_ballot("mayor.txt", input, stdout)
+}
+
+test "digits rank the current contest, and are one number after contest" with scenarios {
+  input = "321\ncontest 02\n4412\n204\nreview\n"
+  stdout = """
+    This is a practice ballot with 2 contests.
+    Type names or ballot numbers, best first, with a greater-than sign between them.
+    Type list for the candidates, next for the next contest, help for more, or done to finish.
+    Contest 1 of 2 is School District 1.
+    2 entries would count, and 1 would not.
+    Your first choice is Eve Park, number 3.
+    Your second choice is Omar Ruiz, number 2.
+    At rank 3, Linh To, number 1, would not count, because this contest has only 2 ranks.
+    Normalized line: 3>2
+    Contest 2 of 2 is Auditor.
+    The rules here are different.
+    You may use as many ranks as you like.
+    Counting stops at a skipped rank. Nobody after it counts.
+    Counting stops at a rank that repeats a candidate. Nobody in it or after it counts.
+    You have no ranking yet.
+    Type names or ballot numbers, best first, with a greater-than sign between them.
+    1 entry would count, and 3 would not.
+    Your first choice is Uma Singh, number 4.
+    At rank 2, Uma Singh, number 4, would not count, because rank 2 repeats a candidate, and this contest stops counting at a repeat.
+    At rank 3, Ana Cole, number 1, would not count, because rank 2 repeats a candidate, and this contest stops counting at a repeat.
+    At rank 4, Raj Patel, number 2, would not count, because rank 2 repeats a candidate, and this contest stops counting at a repeat.
+    Normalized line: 4
+    1 entry would count, and 1 would not.
+    Your first choice is Raj Patel, number 2.
+    Rank 2 is skipped.
+    At rank 3, Uma Singh, number 4, would not count, because rank 2 is skipped, and this contest stops counting at a skipped rank.
+    Normalized line: 2
+    Contest 1 of 2 is School District 1.
+    2 entries would count, and 1 would not.
+    Your first choice is Eve Park, number 3.
+    Your second choice is Omar Ruiz, number 2.
+    At rank 3, Linh To, number 1, would not count, because this contest has only 2 ranks.
+    Normalized line: 3>2
+    Contest 2 of 2 is Auditor.
+    1 entry would count, and 1 would not.
+    Your first choice is Raj Patel, number 2.
+    Rank 2 is skipped.
+    At rank 3, Uma Singh, number 4, would not count, because rank 2 is skipped, and this contest stops counting at a skipped rank.
+    Normalized line: 2
+    Contest 1, School District 1, would not count in full.
+    Contest 2, Auditor, would not count in full.
+    You are in contest 2, Auditor.
+    Practice is over. No vote was cast.
+    Contest 1 of 2 is School District 1.
+    Normalized line: 3>2
+    Contest 2 of 2 is Auditor.
+    Normalized line: 2
+
+    """
+  check_ballot("schools.txt strict.txt", input, stdout)
 }

@@ -28,6 +28,17 @@ pub fn split(line: Str) -> Entries {
 
 pub fn is_number(text: Str) -> Bool { text.size > 0 and text.bytes.all(byte => byte.is_digit()) }
 
+// A line such as `312`, from a number pad, has a rank for each digit. But `12` stays one number if
+// there's a candidate 12, since it's the normalized line for that candidate alone.
+pub fn split_ranking(candidates: [Name], line: Str) -> Entries {
+  if line.size < 2 or not is_number(line) { return split(line) }
+  if line[0] != '0' and line.parse_digits(10) is some(number) and number <= candidates.size {
+    return split(line)
+  }
+
+  line.bytes.map(digit => ["{Char(digit)}"])
+}
+
 // The down arrow sends ESC [ B, which mustn't pass for a b with some punctuation. U+FFFD stands for
 // a letter that was lost.
 pub fn has_stray_code(text: Str) -> Bool {

@@ -151,6 +151,7 @@ table Line   | typed: Str {
   tie        | "1=2"
   repeat     | "3>3>1"
   nobody     | "0"
+  pad        | "3041"
   ruiz       | "ruiz"
   only_mayor | "2>dan"
   add        | "add 2"

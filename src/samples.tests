@@ -12,6 +12,11 @@ pub fn mayor(rules: Rules = lenient) -> Contest {
   Contest { title: "Mayor", rules, candidates: people.map(name => Name(name)) }
 }
 
+// A contest with any number of candidates.
+pub fn crowd(size: Size, rules: Rules = lenient) -> Contest {
+  Contest { title: "Council", rules, candidates: List.filled(size, Name("Ann")) }
+}
+
 // A contest file whose names sound alike, share words, or have punctuation.
 pub const board_file = """
   contest: Library Board

@@ -213,7 +213,7 @@ fn Session.enter_or_answer(edit self, line: Str) -> List<Text> {
     return @enter(answered)
   }
 
-  @enter(notation.split(line))
+  @enter(notation.split_ranking(@contest.candidates, line))
 }
 
 pub fn Session.respond(edit self, input: [u8]) -> List<Text> {

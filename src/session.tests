@@ -78,6 +78,62 @@ test "no other line is said to be a new ranking" {
   expect not reply(["mar>dan", each("4", "undo"), "4=5"]).has(tie_notice)
 }
 
+type Digit = Int where 0 <= it <= 9
+
+test "a line of digits goes just as it would with greater-than signs" (
+  rules: Rules,
+  size: Digit,
+  first: [Digit; 2],
+  rest: List<Digit>,
+  answers: List<Digit>,
+) {
+  digits = first.map(digit => "{digit}") + rest.map(digit => "{digit}")
+  var pad = Session(samples.crowd(max(size, 1), rules)), signs = copy pad
+  expect pad.respond(digits.join("")) == signs.respond(digits.join(">"))
+  for line in answers.map(answer => "{answer}") + ["undo", "undo"] {
+    expect pad.respond(line) == signs.respond(line)
+  }
+}
+
+test "a line of digits may have spaces at its ends, and be too long for a number" {
+  expect reply([each(" 312", "312\t", "\u{a0}312 ")]) == reply(["3>1>2"])
+  expect reply(["12".repeat(20)]) == reply(["1>2>".repeat(20)])
+}
+
+test "each digit that's too high is asked about, even where it wouldn't count" {
+  var session = Session(mayor(Rules { ties: :stop, gaps: :stop, repeats: :stop, rank_limit: 2 }))
+  expect session.respond("10669")[0].starts_with("At rank 3, \"6\" is not a ballot number.")
+  expect session.respond("2")[0].starts_with("At rank 4, \"6\" is not a ballot number.")
+  expect session.respond("0")[0].starts_with("At rank 5, \"9\" is not a ballot number.")
+  _ = session.respond("lee")
+  expect session.history == [[[1], [], [2], [], [3]]]
+}
+
+test "digits in a row are one number in an answer, or beside anything else" {
+  expect reply(["1>dan", "05"]) == reply(["1>5"])
+  expect reply(["1>dan", "00"]) == reply(["1"])
+  expect reply([each("31>", "31=", "31=2", "31>lee")])[0].starts_with("At rank 1, \"31\" is not")
+  line = each("31.", "+31", "3 1", "31x", "3\u{ff11}", "3\u{200b}1")
+  expect reply([line])[0].contains("does not start any candidate's name")
+}
+
+test "each ballot number's normalized line reads back, however many digits it has" {
+  size = each(9, 10, 12, 120)
+  var session = Session(samples.crowd(size))
+  for number in 1..=size {
+    heard = session.respond("{number}>")
+    expect heard.last_items(1) == ["Normalized line: {number}"]
+    expect session.respond("{number}") == heard
+  }
+}
+
+test "with twelve candidates, digits that are no normalized line are a rank each" {
+  (digits, signs) =
+    each(("13", "1>3"), ("21", "2>1"), ("012", "0>1>2"), ("120", "1>2"), ("03", ">3"))
+  var session = Session(samples.crowd(12))
+  expect session.respond(digits) == session.respond(signs)
+}
+
 test "read repeats the readback, or the open question" {
   line = each("1>2", "1>dan")
   expect reply([line, "list", "rules", "help", "", "READ"]) == reply([line])
@@ -284,6 +340,15 @@ table Token | typed: Str | number: Int? {
   nobody    | "0"        | 0
   ambiguous | "dan"      | none
   too_high  | "9"        | none
+  padded    | "02"       | 2
+  two_nines | "99"       | none
+}
+
+// The digits of a token that has several. Alone on a line, they're a rank each.
+table digits_of(token: Token) -> List<Token> {
+  :padded    => [:nobody, :ben]
+  :two_nines => [:too_high, :too_high]
+  else       => []
 }
 
 type Row = List<Token> where it.size <= 3
@@ -339,6 +404,8 @@ fn Model.take_step(edit self, step: Step) {
   current = copy @ballots.last() else []
   match step {
     :rank(rows) => @enter(rows.map(row => row.map(token => token)))
+    :lone(token) if @unclear is none and digits_of(token).size > 0 =>
+      @enter(digits_of(token).map(digit => [digit]))
     :lone(token) => {
       var rows: List<List<Token>> = copy @unclear else [[:ambiguous]]
       (index, at) = first_unclear(rows) else panic("a question is about an unclear entry")

@@ -41,7 +41,7 @@ spec fn is_ranked_or_answered(before: Session, after: Session, line: Str) -> Boo
       entries == with_answer(pending, line) and is_entered(before, after, entries)
     }
   } else {
-    is_entered(before, after, notation.split(line))
+    is_entered(before, after, notation.split_ranking(before.contest.candidates, line))
   }
 }
 
