@@ -83,6 +83,7 @@ pub fn help(can_move: Bool = false) -> List<Text> {
     how_to_rank,
     "The start of a first or last name is enough.",
     "An equals sign ties two candidates, and 0 skips a rank.",
+    "On a number pad, type one digit for each rank, in a line like: 312.",
     "You can correct a ranking without retyping it. Names work in place of ballot numbers.",
   ]
 

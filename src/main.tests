@@ -608,6 +608,7 @@ test "moving and reviewing wait for an answer, and help tells of them" with scen
     Type names or ballot numbers, best first, with a greater-than sign between them.
     The start of a first or last name is enough.
     An equals sign ties two candidates, and 0 skips a rank.
+    On a number pad, type one digit for each rank, in a line like: 312.
     You can correct a ranking without retyping it. Names work in place of ballot numbers.
     To add a last choice, type a line like: add 3.
     To remove a candidate, type a line like: remove 3. For a whole rank: remove rank 2.
@@ -828,4 +829,32 @@ test "digits rank the current contest, and are one number after contest" with sc
 
     """
   check_ballot("schools.txt strict.txt", input, stdout)
+}
+
+test "help tells of the number pad" with scenarios {
+  stdout = """
+    This is a practice ballot for Council District 3.
+    Type names or ballot numbers, best first, with a greater-than sign between them.
+    Type list for the candidates, help for more, or done to finish.
+    Type names or ballot numbers, best first, with a greater-than sign between them.
+    The start of a first or last name is enough.
+    An equals sign ties two candidates, and 0 skips a rank.
+    On a number pad, type one digit for each rank, in a line like: 312.
+    You can correct a ranking without retyping it. Names work in place of ballot numbers.
+    To add a last choice, type a line like: add 3.
+    To remove a candidate, type a line like: remove 3. For a whole rank: remove rank 2.
+    To move or insert a candidate, type a line like: put 3 at rank 1.
+    To swap two candidates, type a line like: swap 3 and 1.
+    To replace a candidate, type a line like: change 3 to 1. For a whole rank: change rank 2 to 1.
+    Type read to hear your ranking again, or undo to take back your last change.
+    Type list for the candidates, rules for this contest's rules, or done to finish.
+    Everything you ranked would count.
+    Your first choice is Ann Ruiz, number 2.
+    Your second choice is Sam Hill, number 3.
+    Normalized line: 2>3
+    Practice is over. No vote was cast.
+    Normalized line: 2>3
+
+    """
+  check_ballot("council.txt", "help\n23\n", stdout)
 }
