@@ -28,11 +28,26 @@ pub fn split(line: Str) -> Entries {
 
 pub fn is_number(text: Str) -> Bool { text.size > 0 and text.bytes.all(byte => byte.is_digit()) }
 
+// Two or more digits, which aren't a candidate's number as the program writes it.
+pub spec fn is_pad_line(candidates: [Name], line: [u8]) -> Bool {
+  line.size >= 2
+    and (every byte in line { '0' <= byte <= '9' })
+    and every number in 1..=candidates.size { line != decimal(number) }
+}
+
 // A line such as `312`, from a number pad, has a rank for each digit. But `12` stays one number if
 // there's a candidate 12, since it's the normalized line for that candidate alone.
 pub fn split_ranking(candidates: [Name], line: Str) -> Entries {
+  claim if is_pad_line(candidates, line) {
+    result.size == line.size
+      and every i in 0..line.size { result[i].size == 1 and result[i][0] == [line[i]] }
+  } else {
+    result == split(line)
+  }
+
   if line.size < 2 or not is_number(line) { return split(line) }
   if line[0] != '0' and line.parse_digits(10) is some(number) and number <= candidates.size {
+    proof one_decimal(line)
     return split(line)
   }
 
@@ -248,11 +263,12 @@ pub proof fn normalized_line_reads_back(candidates: [Name], rules: Rules, ballot
   require is_on_roster(candidates, ballot)
 
   spec ranking = counting.count(rules, ballot).ranking
-  claim resolve(candidates, split(normalized_line(ranking))) returns again
+  claim resolve(candidates, split_ranking(candidates, normalized_line(ranking))) returns again
     and again == ranking
     and counting.count(rules, again).ranking == ranking
 
   ranking_reads_back(candidates, ranking)
+  normalized_line_is_no_pad_line(candidates, ranking)
 }
 
 // The line can't be mistaken for a command, and has no spaces to trim.
