@@ -35,12 +35,16 @@ pub spec fn is_pad_line(candidates: [Name], line: [u8]) -> Bool {
     and every number in 1..=candidates.size { line != decimal(number) }
 }
 
+pub spec fn has_a_rank_for_each(entries: Entries, digits: [u8]) -> Bool {
+  entries.size == digits.size
+    and every i in 0..digits.size { entries[i].size == 1 and entries[i][0] == [digits[i]] }
+}
+
 // A line such as `312`, from a number pad, has a rank for each digit. But `12` stays one number if
 // there's a candidate 12, since it's the normalized line for that candidate alone.
 pub fn split_ranking(candidates: [Name], line: Str) -> Entries {
   claim if is_pad_line(candidates, line) {
-    result.size == line.size
-      and every i in 0..line.size { result[i].size == 1 and result[i][0] == [line[i]] }
+    has_a_rank_for_each(result, line)
   } else {
     result == split(line)
   }
@@ -285,4 +289,41 @@ pub proof fn normalized_line_is_numeric(ranking: Ballot) {
 
 pub spec fn is_numeric(text: [u8]) -> Bool {
   every byte in text { byte.is_digit() or byte == '>' or byte == '=' }
+}
+
+proof fn digit_is_a_number(entry: Str) {
+  require entry.size == 1, entry[0].is_digit()
+
+  claim unicode.trim(entry) == entry and entry.parse_digits(10) == some(digit_of(entry[0]))
+}
+
+// The line is all digits, and one of them is above `highest`.
+pub spec fn has_high_digit(line: [u8], highest: Int) -> Bool {
+  (every byte in line { byte.is_digit() }) and any byte in line { digit_of(byte) > highest }
+}
+
+// Such a line is no ballot number, and its question is always about a digit that's too high.
+pub proof fn only_high_digits_are_doubted(candidates: [Name], entries: Entries, line: [u8]) {
+  require if is_pad_line(candidates, line) { has_a_rank_for_each(entries, line) }
+
+  claim if line.size >= 2 and has_high_digit(line, candidates.size) {
+    is_pad_line(candidates, line)
+      and resolve(candidates, entries) fails question
+      and digit_of(line[question.rank_index]) > candidates.size
+      and question.doubt is :no_such_number
+  }
+
+  if line.size >= 2 and has_high_digit(line, candidates.size) {
+    prove every number in 1..=candidates.size { decimal(number).size == 1 }
+    prove is_pad_line(candidates, line)
+    prove every i in 0..line.size {
+      if digit_of(line[i]) > candidates.size {
+        identify(candidates, entries[i][0]) fails :no_such_number
+      } else {
+        identify(candidates, entries[i][0]) succeeds
+      }
+    } by {
+      digit_is_a_number(entries[i][0])
+    }
+  }
 }

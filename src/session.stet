@@ -199,6 +199,7 @@ fn Session.correct(edit self, verb: Verb, words: [Text]) -> List<Text> {
 // A lone tie could pass for an answer, so the voter is told that it isn't one.
 fn Session.enter_or_answer(edit self, line: Str) -> List<Text> {
   claim is_ranked_or_answered(old self, self, line) and tells_of_line(old self, self, line, result)
+  claim asks_about_high_digit(old self, self, line)
 
   if not line.has('>') and @pending.take() is some(pending) {
     if line.has('=') {
@@ -213,13 +214,16 @@ fn Session.enter_or_answer(edit self, line: Str) -> List<Text> {
     return @enter(answered)
   }
 
-  @enter(notation.split_ranking(@contest.candidates, line))
+  entries = notation.split_ranking(@contest.candidates, line)
+  proof notation.only_high_digits_are_doubted(@contest.candidates, entries, line)
+  @enter(entries)
 }
 
 pub fn Session.respond(edit self, input: [u8]) -> List<Text> {
   spec typed = unicode.trim(input.utf8() else "")
 
   claim is_turn(old self, self, typed, result)
+  claim asks_about_high_digit(old self, self, typed)
   claim @is_over == (old @is_over or typed.lower_ascii() == "done" or typed.lower_ascii() == "quit")
 
   // Whatever the line was, the voter hears about any change, and loses at most one earlier ballot.

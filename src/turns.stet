@@ -45,6 +45,19 @@ spec fn is_ranked_or_answered(before: Session, after: Session, line: Str) -> Boo
   }
 }
 
+// If a line of digits has one above the highest ballot number, there's no new ballot. The voter is
+// asked about such a digit at its rank, and every digit is kept.
+spec fn asks_about_high_digit(before: Session, after: Session, line: Str) -> Bool {
+  highest = before.contest.candidates.size
+  if before.pending is none and line.size >= 2 and notation.has_high_digit(line, highest) {
+    after.history == before.history
+      and after.pending is some(pending)
+      and notation.has_a_rank_for_each(pending.entries, line)
+      and digit_of(line[pending.question.rank_index]) > highest
+      and pending.question.doubt is :no_such_number
+  }
+}
+
 spec fn is_undone(before: Session, after: Session) -> Bool {
   after.pending is none
     and if before.pending is none and before.history.size > 0 {
