@@ -314,8 +314,6 @@ pub proof fn only_high_digits_are_doubted(candidates: [Name], entries: Entries, 
   }
 
   if line.size >= 2 and has_high_digit(line, candidates.size) {
-    prove every number in 1..=candidates.size { decimal(number).size == 1 }
-    prove is_pad_line(candidates, line)
     prove every i in 0..line.size {
       if digit_of(line[i]) > candidates.size {
         identify(candidates, entries[i][0]) fails :no_such_number

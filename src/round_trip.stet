@@ -67,15 +67,4 @@ proof fn normalized_line_is_no_pad_line(candidates: [Name], ranking: Ballot) {
   require is_on_roster(candidates, ranking), every marks in ranking { marks.size > 0 }
 
   claim not is_pad_line(candidates, normalized_line(ranking))
-
-  if ranking.size > 1 {
-    prove line_text(ranking).has('>')
-  } else if ranking.size == 1 {
-    prove line_text(ranking) == tie_text(ranking[0])
-    if ranking[0].size > 1 {
-      prove tie_text(ranking[0]).has('=')
-    } else {
-      prove tie_text(ranking[0]) == decimal(ranking[0][0])
-    }
-  }
 }
