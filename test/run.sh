@@ -48,3 +48,10 @@ expect_equal "the farewell's lines" "$(tail -n 400 out | sed -n 's/^Normalized l
 printf 'contest: Small\nties: stop\nskipped ranks: stop\nrepeats: stop\ncandidate: Ann\n' > small
 printf 'n1000x\nundo\n' | "$PROGRAM" small "$@" > out
 expect_equal "hints" "$(grep -c '^That fits a candidate in contest' out)" 200
+
+# A line of 100,000 digits from a number pad gets the reply that it would with greater-than signs.
+yes 1023456789 | head -n 10000 | tr -d '\n' > digits
+"$PROGRAM" contest < digits > out
+sed 's/./&>/g' digits | "$PROGRAM" contest > again
+cmp out again
+expect_equal "the digits' line" "$(tail -n 1 out)" "Normalized line: 1>2>3>4>5>6>7>8>9"
