@@ -26,6 +26,12 @@ accents. You needn't know where a name has its spaces and hyphens: `delacruz` fi
 you mean, and can answer with just a number or a name. A tie such as `4=5` is no answer but a new
 ranking, and you're told so.
 
+On a number pad, type one digit for each rank: `312` is `3>1>2`, and `301` is `3>0>1`. That's for a
+line with only digits. In an answer, in a correction, after `contest`, or in a line such as `31>2`,
+digits in a row are one number. So is a line that's exactly one of the contest's ballot numbers, since
+it may be a normalized line. With twelve candidates, `12` is candidate 12, while `13` is `1>3` and
+`120` is `1>2`.
+
 An entry with a comma, semicolon, slash or less-than sign fits only a name that has each of those signs
 that the entry has. So `hill, jr` fits Sam Hill, Jr., and `lee,kim` is asked about. Spaces and other
 punctuation aren't caught in that way: if there's a Lee Kim, `lee kim` or `lee.kim` is that one
@@ -86,15 +92,21 @@ With `stop`, nothing counts at that rank or after it.
 These are proved for every contest and every typed line. Each says where its proof stops.
 
 - **Names.** In a ranking, an answer or a correction, a fragment is taken for a candidate exactly when
-  it fits that candidate and no other, and has no stray control code such as an arrow key sends. A
-  number means that ballot number, or is asked about if it's too high. The candidates found for a
-  question are just those that the entry fits. If any entry isn't understood, there's no new ballot.
+  it fits that candidate and no other, and has no stray control code such as an arrow key sends. An
+  entry that's a number means that ballot number, or is asked about if it's too high. The candidates
+  found for a question are just those that the entry fits. If any entry isn't understood, there's no
+  new ballot.
   A fragment never fits a name that lacks a comma, semicolon, slash or less-than sign that it has.
   Apart from that, one with a letter fits if, with the words of each joined up, it starts the name
   from one of its words onward. Otherwise it fits only if each of its words starts a word of the name.
   The rest of "fits" is only tested: fitting several words one by one and in order, what a letter is,
   which characters are those four signs, and how text becomes words, with case, accents, hyphens,
   apostrophes and invisible characters. So is the wording of a question.
+- **The number pad.** A line of two or more digits has one rank for each digit, in order, unless it
+  answers a question or is exactly one of the contest's ballot numbers. No other line is read that
+  way. If one of those digits is too high, there's no new ballot, but a question about such a digit at
+  its rank, and every digit is kept. That the whole reply is the same as with greater-than signs is
+  only tested.
 - **Counting.** A mark counts exactly when the rules say that it does. Counting stops at the first
   rank where they say it must, and nothing counts there or after it. The effective ranking has only
   candidates who were ranked, each once and in the voter's order, with no forbidden tie and no more
@@ -146,7 +158,7 @@ Only tested:
 - The contest files, the exit codes, and the wording of the greeting, `list`, `rules`, `help`,
   questions and refusals.
 - Size: a script runs 1,000 candidates and a line of 100,000 entries through the built program, alone
-  and on a ballot of 200 such contests.
+  and on a ballot of 200 such contests. It also runs a line of 100,000 digits.
 
 Counting with its reasons, corrections, the conversation and a whole ballot are also each compared
 with a plain model. It hasn't been tried with a real screen reader.
