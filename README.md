@@ -89,31 +89,29 @@ Each line is a setting, a colon and a value, and `#` begins a comment line. See
 With `stop`, nothing counts at that rank or after it.
 
 ## What's proved and what's tested
-These are proved for every contest and every typed line. Each says where its proof stops.
+These are proved for every contest and every typed line. They rest on some parts that are only tested,
+which are listed below. A mark is one candidate at one rank. The effective ranking is the marks that count.
 
 - **Names.** In a ranking, an answer or a correction, a fragment is taken for a candidate exactly when
-  it fits that candidate and no other, and has no stray control code such as an arrow key sends. An
-  entry that's a number means that ballot number, or is asked about if it's too high. The candidates
-  found for a question are just those that the entry fits. If any entry isn't understood, there's no
-  new ballot.
-  A fragment never fits a name that lacks a comma, semicolon, slash or less-than sign that it has.
-  Apart from that, one with a letter fits if, with the words of each joined up, it starts the name
-  from one of its words onward. Otherwise it fits only if each of its words starts a word of the name.
-  The rest of "fits" is only tested: fitting several words one by one and in order, what a letter is,
-  which characters are those four signs, and how text becomes words, with case, accents, hyphens,
-  apostrophes and invisible characters. So is the wording of a question.
+  it fits that candidate and no other, and has no stray control code such as an arrow key sends. A
+  number means that ballot number, and one that's too high isn't understood. If any entry isn't
+  understood, there's no new ballot. The candidates found for a question are just those that its
+  entry fits.
+- **What fits a name.** A fragment never fits if it has no letter, or has a comma, semicolon, slash or
+  less-than sign that the name lacks. Otherwise it fits if, ignoring the breaks between words, it
+  starts the name from one of the name's words onward, as `delacruz` does Ana De La Cruz. Failing
+  that, it can fit only if each of its words starts a word of the name.
 - **The number pad.** A line of two or more digits has one rank for each digit, in order, unless it
-  answers a question or is exactly one of the contest's ballot numbers. No other line is read that
-  way. If one of those digits is too high, there's no new ballot, but a question about such a digit at
-  its rank, and every digit is kept. That the whole reply is the same as with greater-than signs is
-  only tested.
+  answers a question or is itself a ballot number, as `12` is with twelve candidates. No other line is
+  read that way. If a digit is too high, there's no new ballot. Every digit is kept, and a question is
+  opened at the rank of one that's too high.
 - **Counting.** A mark counts exactly when the rules say that it does. Counting stops at the first
   rank where they say it must, and nothing counts there or after it. The effective ranking has only
   candidates who were ranked, each once and in the voter's order, with no forbidden tie and no more
   ranks than the contest has. The rules are as `required_stop` and `must_count` define them in
-  [src/counting.stet](src/counting.stet). Reading them from the contest file is only tested.
-- **Reasons.** Every other mark gets one reason, and all that it says is true. A candidate who
-  "already counts" does count, at an earlier rank or the same one as it says. A stop is the first
+  [src/counting.stet](src/counting.stet).
+- **Reasons.** Each mark that doesn't count gets one reason, and all that it says is true. A candidate
+  who "already counts" does count, at an earlier rank or the same one as it says. A stop is the first
   one, and "only N ranks" is the contest's own limit.
 - **The readback.** It's word for word what [src/wording.stet](src/wording.stet) gives: the summary
   with its numbers, each choice with its place, names, ballot numbers and any rank that it moved up
@@ -123,40 +121,44 @@ These are proved for every contest and every typed line. Each says where its pro
   open, which answers it. The farewell gives each contest's current line, and none for one with
   an open question.
 - **Corrections.** One that's accepted makes just the change that its words ask for, and one that's
-  refused changes nothing. `remove` and `put` of a candidate leave everyone else's order and ties
-  alone, and open no gap. Once it's understood, a correction is refused only for a candidate or a
-  rank that isn't there, or an open question. Splitting the line into a verb and words is only
-  tested, and so is that every well-formed correction is understood.
+  refused changes nothing. Once it's understood, a correction is refused only for a candidate or a
+  rank that isn't there, or an open question. `remove` and `put` of a candidate leave everyone else's
+  order and ties alone, and add no skipped rank. They can still change who counts: after `1>>2>>3`,
+  `remove 2` leaves two skipped ranks in a row, which may stop the count.
 - **The conversation.** An answer replaces just the entry that was asked about. `undo` cancels the
-  question, or else goes back one ballot, and the other commands change neither. After any change,
-  the reply gives the open question or the readback of the current ballot, if there is one. A line
-  with `=` and no `>` that's taken as a ranking while a question is open is first announced as a new
-  ranking. The main loop passes on each line as it was read, and prints only the greeting, each reply
-  and the farewell.
-- **Several contests.** A line changes no contest but the current one, and there it follows the rules
-  above, unless it's taken for a move or a review. Those change no ranking, and are refused while a
-  question is open. A move goes where it was asked to, and gives that contest's heading first and its
-  readback last. A number after `contest` is a position, and a fragment means a contest exactly when
-  it fits that title and no other, and has no stray control code. Which lines are taken for the four
-  commands is only tested, except that one that starts with a digit never is. So is which rules are
-  said to differ.
+  question, or else goes back one ballot. `read`, `list`, `rules`, `help`, `done` and `quit` change
+  neither. After any change, the reply gives the open question or the readback of the current ballot,
+  if there is one. A tie that's typed at a question, with no `>`, is first announced as a new ranking.
+  Each line that's read gets its reply, and only the greeting, the replies and the farewell are printed.
+- **Several contests.** Each contest follows the rules above, and a line changes no contest but the
+  current one. A move or a review changes no ranking, and is refused while a question is open. A move
+  goes where it was asked to, and gives that contest's heading first and any readback last. A number
+  after `contest` is a position. A fragment means a contest exactly when it fits that title and no
+  other, and has no stray control code.
 - **The review.** It gives each heading in order, with the readback that the contest has alone. It
   calls a contest blank exactly when no mark counts, and says that it would not count in full exactly
   when some marks count and some don't. It ends with where you are.
-- **Hints.** The contests found for an entry that fits nobody here are just those where it fits anyone,
-  in order. That the hints follow each such question and refusal is only tested.
+- **Hints.** The search of other contests for a fragment finds just those where it fits anyone, in order.
 
 The proofs are about calls that return, so it isn't proved that the program never crashes. Indexes
 and sums that the compiler couldn't prove safe are checked at run time.
 
 Only tested:
 
+- The rest of what fits a name or a title: that several words fit one by one and in order, what a letter
+  is, which characters are those four signs, and how case, accents, hyphens, apostrophes and invisible
+  characters are treated.
+- Which lines are taken for a correction, a move or a review, how they're split into words, and that a
+  well-formed correction is understood. It's proved that a line that starts with a digit is none of those.
+- What you hear in a question, or after "Nothing changed": the rank, the entry, the candidates that are
+  listed, and that a hint is given and is about that entry.
+- That a number pad line gets the same whole reply as it would with greater-than signs.
 - That everything is plain text with no control codes. The tests hear every kind of reply, with drawn
   titles, names and typed lines, and with each control code in each of those.
 - That a whole name fits wherever its spaces and hyphens are put or left out, with drawn names and
   with letters of every script.
-- The contest files, the exit codes, and the wording of the greeting, `list`, `rules`, `help`,
-  questions and refusals.
+- Reading the rules and candidates from the contest files, when the practice ends, and the exit codes.
+- The wording of the greeting, `list`, `rules` and `help`, and which rules are said to differ on a move.
 - Size: a script runs 1,000 candidates and a line of 100,000 entries through the built program, alone
   and on a ballot of 200 such contests. It also runs a line of 100,000 digits.
 
