@@ -55,3 +55,56 @@ These follow README.md or NOTES.md, but could hurt a voter. Whatever ranking res
    `change 2 to linh to` is refused with only the general example, which doesn't say what was wrong.
 7. **A contest file that's cut short can pass.** If it ends at `candidate: Lee`, the contest has three
    candidates, and the third is "Lee".
+
+## 2027-01-07, a second review, at dcf56c7
+I looked where the review above didn't. I found one small bug, and no wrong count, lost ranking or crash.
+
+### What I tried
+All of it went through the built program.
+
+- 2,000 drawn conversations on ballots of two to four contests, 200,000 lines in all, against a model of
+  my own. They mixed every correction with answers, `undo`, moves and `review`. The questions, refusals,
+  hints, headings, normalized lines and exit codes agreed. The release build printed just the same.
+- Every Unicode character as an entry, quoted in a question, and between two names. Every letter and
+  mark from U+2000 up in a name, in either case and decomposed. Names with joiners and direction marks.
+- Names as ballots print them: with initials, surname first, with "Jr.", in pairs, and twice over.
+- Wrong command lines, odd file names, slips in each setting, Windows-1252, a byte-order mark on the
+  input, and closed input or output.
+- At a terminal: control keys, input that ends in mid-line, and a stop and resume while typing.
+- A line of 10 MB, a million skipped ranks, 400,000 accents on one letter, and 3,000 corrections, undos
+  or answers in a row. The slowest took 2.6 s.
+
+### Bugs
+Unless it says otherwise, each input is for examples/willow-creek.txt.
+
+1. **An entry with Ctrl-K, Ctrl-L or a carriage return inside it is taken for a name.** This one is minor.
+   - Input: `printf 'ma\fria\n'`, or type `ma`, Ctrl-L and `ria` at a terminal. U+0085 does it too.
+   - Right answer: a question, as with Ctrl-A in the same place. NOTES.md says that an entry with a
+     control code fits nobody, and excepts only the tab.
+   - What it did: it took the code for a space, and said "Your first choice is Maria Okafor, number 1."
+     With a Lee Kim, a Lee Novak and a Dana Kim, `printf 'lee\rkim\r'` ranks Lee Kim with no question.
+
+### For the owner to decide
+These could hurt a voter, though an owner could have wanted them. Whatever ranking results is read back
+truly.
+
+1. **Spaces and hyphens matter again once part of a name is left out, such as a middle initial.** With
+   Mary-Ann J. Cole and Maryann Coleman, `mary ann cole` is asked about, but `maryann cole` is Coleman,
+   with no question. With Ana M. De La Cruz, `ana de la cruz` fits, and `ana delacruz` fits nobody. That
+   follows the two ways of fitting in NOTES.md, but README.md says "You needn't know where a name has
+   its spaces and hyphens", and the first is much like the fault in the ticket on names that sound alike.
+2. **A word of conversation can be a name.** After `1>2>3`, typing `ok` replaces the ranking with Maria
+   Okafor alone. When `1>dan` asks who is meant, and offers "0 for nobody", `no` ranks Lee Novak.
+3. **An answer needn't be one of the candidates who were offered.** `1>dan` offers two. A voter who
+   answers `2`, for the second of them, ranks Ben Tran.
+4. **`undo` after a step that changed nothing takes back the step before it.** After `1>2`, `1>2>3` and
+   `put 3 at rank 3`, `undo` gives `1>2`. Retyping the same ranking does it too. The voter isn't told that
+   the step changed nothing, and neither README.md nor NOTES.md has this rule.
+5. **`put` at a skipped rank doesn't fill it.** All of `1>>3>4>5` counts, and the voter hears "Rank 2 is
+   skipped." After `put 2 at rank 2`, rank 3 is skipped, and Daniel Ruiz is past the last rank.
+6. **On a number pad, a ballot number from 10 up is read as two ranks.** With twelve candidates, `10`
+   is candidate 10, but `1012` counts for 1 and 2. Nothing says how to rank 10 and then 12.
+7. **Some likely slips get advice that doesn't help.** `swap rank 1 and rank 2` and `remove rank two` are
+   told that choices need a greater-than sign. `3+1+2` and `3-1-2`, from a number pad, get no hint.
+8. **A name that's written with no space fits only from its start.** `민수` doesn't fit 김민수, nor `小明`
+   王小明, though `help` says that the start of a first or last name is enough.
