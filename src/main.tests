@@ -858,3 +858,34 @@ test "help tells of the number pad" with scenarios {
     """
   check_ballot("council.txt", "help\n23\n", stdout)
 }
+
+test "a correction with an unclear name says what to type, since it asks no question"
+    with scenarios {
+  input = "1>2\nadd dan\nadd 9\nswap 1 and dan\nadd 4\n"
+  stdout = """
+    This is a practice ballot for Mayor of Willow Creek.
+    Type names or ballot numbers, best first, with a greater-than sign between them.
+    Type list for the candidates, help for more, or done to finish.
+    Everything you ranked would count.
+    Your first choice is Maria Okafor, number 1.
+    Your second choice is Ben Tran, number 2.
+    Normalized line: 1>2
+    Nothing changed.
+    "dan" fits 2 candidates: Dana Kim, number 4, and Daniel Ruiz, number 5.
+    Type the whole correction again, with a ballot number in place of that name. A number alone would start a new ranking.
+    Nothing changed.
+    "9" is not a ballot number. The highest is 6.
+    Nothing changed.
+    "dan" fits 2 candidates: Dana Kim, number 4, and Daniel Ruiz, number 5.
+    Type the whole correction again, with a ballot number in place of that name. A number alone would start a new ranking.
+    Everything you ranked would count.
+    Your first choice is Maria Okafor, number 1.
+    Your second choice is Ben Tran, number 2.
+    Your third choice is Dana Kim, number 4.
+    Normalized line: 1>2>4
+    Practice is over. No vote was cast.
+    Normalized line: 1>2>4
+
+    """
+  check_ballot("mayor", input, stdout)
+}
