@@ -248,6 +248,27 @@ test "any conversation is plain text, and a refusal changes nothing" (
   }
 }
 
+const retype = "Type the whole correction again, with a ballot number in place of that name. A number alone would start a new ranking."
+
+test "a reply that offers candidates ends by saying what a number would do" (
+  earlier: List<(Opening, Ending)>,
+) {
+  var before = Session(mayor())
+  for (opening, ending) in earlier { _ = before.respond(openings[opening] + endings[ending]) }
+
+  for opening in openings {
+    for ending in endings {
+      var session = copy before
+      sentences = session.respond(opening + ending)
+      if sentences.any(sentence => sentence.contains("fits 2 candidates")) {
+        expect sentences.last_items(1) == [if session.has_open_question() { who } else { retype }]
+      } else {
+        expect not sentences.has(retype)
+      }
+    }
+  }
+}
+
 // Hears every kind of reply in a contest with this title and this name, or else why its file is
 // refused. The name is there twice, so that it's asked about.
 fn check_speakable(title: Str, name: Str, typed: Str) {

@@ -106,6 +106,24 @@ spec fn is_refusal(before: Session, after: Session, sentences: [Text]) -> Bool {
     and sentences[0].starts_with("Nothing changed.")
 }
 
+// A list of candidates sounds like a question. With none open, the reply ends with what to type.
+spec fn warns_of_no_question(
+  before: Session,
+  verb: Verb,
+  words: [Text],
+  sentences: [Text],
+) -> Bool {
+  if before.pending is none
+      and corrections.parse(before.contest.candidates, verb, words) fails Question {
+        doubt: :several(_),
+        ..,
+      } {
+    sentences.size > 0
+      and sentences[sentences.size - 1]
+        == "Type the whole correction again, with a ballot number in place of that name. A number alone would start a new ranking."
+  }
+}
+
 spec fn is_corrected(
   before: Session,
   after: Session,
@@ -118,7 +136,7 @@ spec fn is_corrected(
       and editing.corrected(before.history.last() else [], correction) returns ballot {
     is_adopted(before, after, ballot) and tells_state(after, sentences)
   } else {
-    is_refusal(before, after, sentences)
+    is_refusal(before, after, sentences) and warns_of_no_question(before, verb, words, sentences)
   }
 }
 
