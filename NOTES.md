@@ -66,6 +66,8 @@
   `remove` or `put` empties is closed up. `put` gives the rank that the candidate has afterward.
 - A correction with an unclear name is refused, and isn't asked about. So is one that's typed while a
   question is open, or that has its `to`, `at` or `and` twice.
+- If a correction is refused for a name that fits several candidates, the reply ends by saying to type
+  it all again with a ballot number, since a number alone would start a new ranking.
 - While a question is open, a line with `=` and no `>` that's taken as a ranking replaces the whole
   ranking. Its reply begins "A tie cannot answer a question, so this is a new ranking."
 - A blank line gets no reply, and a line that isn't UTF-8 is refused.

@@ -175,6 +175,7 @@ test "a correction finds a name without its spaces, and refuses one that sounds 
     "Normalized line: 4>7>8",
     "Nothing changed.",
     "\"maryann\" fits 2 candidates: Mary-Ann Cole, number 1, and Maryanne Fox, number 2.",
+    "Type the whole correction again, with a ballot number in place of that name. A number alone would start a new ranking.",
     over,
     "Normalized line: 4>7>8",
   ]

@@ -187,6 +187,11 @@ fn Session.correct(edit self, verb: Verb, words: [Text]) -> List<Text> {
 
     if e is Question(question) {
       sentences.append(wrong_contest_hints(@contests.value, question))
+      if question.doubt is :several(_) {
+        sentences.push(
+          "Type the whole correction again, with a ballot number in place of that name. A number alone would start a new ranking."
+        )
+      }
     }
 
     return sentences

@@ -189,6 +189,7 @@ test "a refused correction says why" {
   expect reply(["1>4", "remove dan"]) == [
     "Nothing changed.",
     "\"dan\" fits 2 candidates: Dana Kim, number 4, and Daniel Ruiz, number 5.",
+    retype,
   ]
   expect last_sentence(["1", "remove ben"]) == "Ben Tran, number 2, is not in your ranking."
   expect last_sentence(["1>2", "remove rank 3"]) == "For that change, the rank must be from 1 to 2."
