@@ -15,6 +15,17 @@ const strict_file = """
   candidate: Uma Singh
   """
 
+const clerk_file = """
+  contest: Town Clerk
+  ties: allow
+  skipped ranks: stop
+  repeats: ignore
+  candidate: Mary-Ann J. Cole
+  candidate: Maryann Coleman
+  candidate: Ana M. De La Cruz
+  candidate: John A. McDonald
+  """
+
 fn with_tool(scene: fn()) {
   scenarios.run(
     main,
@@ -27,6 +38,7 @@ fn with_tool(scene: fn()) {
       ("council.txt", samples.council_file),
       ("schools.txt", samples.schools_file),
       ("strict.txt", strict_file),
+      ("clerk.txt", clerk_file),
       ("auditor.txt", "contest: Auditor\nties: stop\nskipped ranks: stop\ncandidate: Pat Cole\n"),
     ],
     scene,
@@ -889,4 +901,100 @@ test "a correction with an unclear name says what to type, since it asks no ques
 
     """
   check_ballot("mayor", input, stdout)
+}
+
+test "put fills a skipped rank, and pushes nothing down" with scenarios {
+  input = "1>>3>4>5\nput 2 at rank 2\nundo\nput daniel at rank 2\nput 2 at rank 2\n"
+  stdout = """
+    This is a practice ballot for Mayor of Willow Creek.
+    Type names or ballot numbers, best first, with a greater-than sign between them.
+    Type list for the candidates, help for more, or done to finish.
+    Everything you ranked would count.
+    Your first choice is Maria Okafor, number 1.
+    Your second choice is Lee Novak, number 3, moved up from rank 3.
+    Your third choice is Dana Kim, number 4, moved up from rank 4.
+    Your fourth choice is Daniel Ruiz, number 5, moved up from rank 5.
+    Rank 2 is skipped.
+    Normalized line: 1>3>4>5
+    Everything you ranked would count.
+    Your first choice is Maria Okafor, number 1.
+    Your second choice is Ben Tran, number 2.
+    Your third choice is Lee Novak, number 3.
+    Your fourth choice is Dana Kim, number 4.
+    Your fifth choice is Daniel Ruiz, number 5.
+    Normalized line: 1>2>3>4>5
+    Undone.
+    Everything you ranked would count.
+    Your first choice is Maria Okafor, number 1.
+    Your second choice is Lee Novak, number 3, moved up from rank 3.
+    Your third choice is Dana Kim, number 4, moved up from rank 4.
+    Your fourth choice is Daniel Ruiz, number 5, moved up from rank 5.
+    Rank 2 is skipped.
+    Normalized line: 1>3>4>5
+    Everything you ranked would count.
+    Your first choice is Maria Okafor, number 1.
+    Your second choice is Daniel Ruiz, number 5.
+    Your third choice is Lee Novak, number 3.
+    Your fourth choice is Dana Kim, number 4.
+    Normalized line: 1>5>3>4
+    Everything you ranked would count.
+    Your first choice is Maria Okafor, number 1.
+    Your second choice is Ben Tran, number 2.
+    Your third choice is Daniel Ruiz, number 5.
+    Your fourth choice is Lee Novak, number 3.
+    Your fifth choice is Dana Kim, number 4.
+    Normalized line: 1>2>5>3>4
+    Practice is over. No vote was cast.
+    Normalized line: 1>2>5>3>4
+
+    """
+  check_ballot("mayor", input, stdout)
+}
+
+test "put fills a skipped rank after leaving a tie, but not after closing up an earlier rank"
+    with scenarios {
+  input = "1=2>>3\nput 2 at rank 2\n1>2>>4\nput 2 at rank 2\nput 1 at rank 3\nput 3 at rank 2\n"
+  stdout = """
+    This is a practice ballot for Town Clerk.
+    Type names or ballot numbers, best first, with a greater-than sign between them.
+    Type list for the candidates, help for more, or done to finish.
+    2 entries would count, and 1 would not.
+    Your first choice is a tie between Mary-Ann J. Cole, number 1, and Maryann Coleman, number 2.
+    Rank 2 is skipped.
+    At rank 3, Ana M. De La Cruz, number 3, would not count, because rank 2 is skipped, and this contest stops counting at a skipped rank.
+    Normalized line: 1=2
+    Everything you ranked would count.
+    Your first choice is Mary-Ann J. Cole, number 1.
+    Your second choice is Maryann Coleman, number 2.
+    Your third choice is Ana M. De La Cruz, number 3.
+    Normalized line: 1>2>3
+    2 entries would count, and 1 would not.
+    Your first choice is Mary-Ann J. Cole, number 1.
+    Your second choice is Maryann Coleman, number 2.
+    Rank 3 is skipped.
+    At rank 4, John A. McDonald, number 4, would not count, because rank 3 is skipped, and this contest stops counting at a skipped rank.
+    Normalized line: 1>2
+    2 entries would count, and 1 would not.
+    Your first choice is Mary-Ann J. Cole, number 1.
+    Your second choice is Maryann Coleman, number 2.
+    Rank 3 is skipped.
+    At rank 4, John A. McDonald, number 4, would not count, because rank 3 is skipped, and this contest stops counting at a skipped rank.
+    Normalized line: 1>2
+    1 entry would count, and 2 would not.
+    Your first choice is Maryann Coleman, number 2.
+    Rank 2 is skipped.
+    At rank 3, Mary-Ann J. Cole, number 1, would not count, because rank 2 is skipped, and this contest stops counting at a skipped rank.
+    At rank 4, John A. McDonald, number 4, would not count, because rank 2 is skipped, and this contest stops counting at a skipped rank.
+    Normalized line: 2
+    Everything you ranked would count.
+    Your first choice is Maryann Coleman, number 2.
+    Your second choice is Ana M. De La Cruz, number 3.
+    Your third choice is Mary-Ann J. Cole, number 1.
+    Your fourth choice is John A. McDonald, number 4.
+    Normalized line: 2>3>1>4
+    Practice is over. No vote was cast.
+    Normalized line: 2>3>1>4
+
+    """
+  check_ballot("clerk.txt", input, stdout)
 }
