@@ -219,3 +219,19 @@ pub proof fn moving_one_leaves_the_others(ballot: Ballot, candidate: Candidate, 
     unused_ranks_hold_nobody(after, asked_for(ballot, :put(candidate, rank)), candidate)
   }
 }
+
+// Putting someone at a skipped rank never moves anyone else to a later rank: however far down the
+// ballot you read, you've heard at least as much of the others as you had before.
+pub proof fn filling_a_gap_pushes_nobody_down(
+  ballot: Ballot,
+  candidate: Candidate,
+  rank: Int,
+  heard: Size,
+) {
+  require 1 <= rank <= ballot.size, ballot[rank - 1].size == 0
+
+  claim if corrected(ballot, :put(candidate, rank)) returns after {
+    others(ballot.first_items(heard), candidate)
+      .is_prefix_of(others(after.first_items(heard), candidate))
+  }
+}

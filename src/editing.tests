@@ -60,6 +60,32 @@ test "put gives the candidate just that rank, and leaves everyone else alone" (
   }
 }
 
+// The rank of each of the other candidates' marks, in order.
+fn ranks_of_others(ballot: Ballot, candidate: Candidate) -> List<Int> {
+  var ranks = List<Int>()
+  for index, marks in ballot {
+    for mark in marks {
+      if mark != candidate { ranks.push(index + 1) }
+    }
+  }
+
+  ranks
+}
+
+test "put at a skipped rank moves nobody else to a later rank" (rows: List<List<Few>>, moved: Few) {
+  before = ballot_of(rows)
+  for index, marks in before {
+    if not marks.is_empty() { continue }
+
+    // Closing up several earlier ranks can leave the ballot too short for this one.
+    after = corrected(before, :put(moved, index + 1)) catch :no_such_rank(_) { continue }
+    was = ranks_of_others(before, moved)
+    now = ranks_of_others(after, moved)
+    expect now.size == was.size
+    for at, rank in now { expect rank <= was[at] }
+  }
+}
+
 // A plain model, which edits one mark at a time. It returns none for a refusal.
 fn model_corrected(take ballot: Ballot, correction: Correction) -> Ballot? {
   everyone = ballot.flat_map(marks => copy marks)
