@@ -28,6 +28,7 @@
     guessed.
 12. A digit that's too high in a number pad line is asked about, and never dropped.
 13. A line with a name, a sign or a command in it is never read one digit to a rank.
+14. `put` at a skipped rank never moves anyone else to a later rank.
 
 ## Other rules that a user would notice
 - A whole name gets no preference: `lee` is asked about if there's both a Lee and a Leena.
@@ -64,6 +65,8 @@
 - Corrections apply to the ranking as typed, including what wouldn't count.
 - `remove`, `put`, `swap` and `change` with a name affect every mark for that candidate. A rank that
   `remove` or `put` empties is closed up. `put` gives the rank that the candidate has afterward.
+- `put` fills a skipped rank unless it closes up an earlier one. Then it inserts, as at any other rank,
+  so after `1>2>>4`, `put 1 at rank 3` gives `2>>1>4`.
 - A correction with an unclear name is refused, and isn't asked about. So is one that's typed while a
   question is open, or that has its `to`, `at` or `and` twice.
 - If a correction is refused for a name that fits several candidates, the reply ends by saying to type

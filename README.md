@@ -41,7 +41,7 @@ Corrections take names or ballot numbers too:
 
 - `add lee` adds a last choice.
 - `remove lee` removes a candidate, and `remove rank 2` removes a rank, even a skipped one.
-- `put lee at rank 1` moves or inserts a candidate.
+- `put lee at rank 1` moves or inserts a candidate. At a skipped rank, it fills that rank.
 - `swap lee and kim` swaps two candidates.
 - `change lee to kim` replaces a candidate, and `change rank 2 to lee=kim` replaces a rank.
 
@@ -123,8 +123,9 @@ which are listed below. A mark is one candidate at one rank. The effective ranki
 - **Corrections.** One that's accepted makes just the change that its words ask for, and one that's
   refused changes nothing. Once it's understood, a correction is refused only for a candidate or a
   rank that isn't there, or an open question. `remove` and `put` of a candidate leave everyone else's
-  order and ties alone, and add no skipped rank. They can still change who counts: after `1>>2>>3`,
-  `remove 2` leaves two skipped ranks in a row, which may stop the count.
+  order and ties alone, and add no skipped rank. `put` at a skipped rank moves nobody else to a later
+  rank. They can still change who counts: after `1>>2>>3`, `remove 2` leaves two skipped ranks in a row,
+  which may stop the count.
 - **The conversation.** An answer replaces just the entry that was asked about. `undo` cancels the
   question, or else goes back one ballot. `read`, `list`, `rules`, `help`, `done` and `quit` change
   neither. After any change, the reply gives the open question or the readback of the current ballot,

@@ -23,6 +23,13 @@ spec fn withdrawn(ballot: [List<Candidate>], candidate: Candidate) -> [List<Cand
     .map(marks => marks.filter(mark => mark != candidate))
 }
 
+// The rank is skipped, and taking the candidate out closes up none of the ranks before it.
+spec fn stays_skipped(ballot: [List<Candidate>], candidate: Candidate, rank: Int) -> Bool {
+  1 <= rank <= ballot.size
+    and ballot[rank - 1].size == 0
+    and withdrawn(ballot[..rank - 1], candidate).size == rank - 1
+}
+
 // The correction is about candidates and ranks that the ballot has.
 spec fn is_possible(ballot: [List<Candidate>], correction: Correction) -> Bool {
   match correction {
@@ -44,7 +51,8 @@ spec fn asked_for(ballot: [List<Candidate>], correction: Correction) -> [List<Ca
     :remove_rank(rank) => ballot[..rank - 1] + ballot[rank..]
     :put(candidate, rank) => {
       rest = withdrawn(ballot, candidate)
-      rest[..rank - 1] + [[candidate]] + rest[rank - 1..]
+      later = if stays_skipped(ballot, candidate, rank) { rest[rank..] } else { rest[rank - 1..] }
+      rest[..rank - 1] + [[candidate]] + later
     }
     :swap(one, other) => ballot.map(marks => marks.map(mark => if mark == other {
       one
@@ -78,11 +86,24 @@ fn index_of_rank(rank: Int, last: Size) -> Size {
   rank - 1
 }
 
+fn has_only(marks: [Candidate], candidate: Candidate) -> Bool {
+  not marks.is_empty() and marks.all(mark => mark == candidate)
+}
+
+// Once an earlier rank is closed up, a gap is no longer at the rank that the voter named.
+fn fills_gap(ballot: Ballot, candidate: Candidate, rank: Int) -> Bool {
+  claim result == stays_skipped(ballot, candidate, rank)
+
+  1 <= rank <= ballot.size
+    and ballot[rank - 1].is_empty()
+    and not ballot[..rank - 1].any(marks => has_only(marks, candidate))
+}
+
 // A rank that this empties is closed up, since a new gap could stop the count.
 fn withdraw(edit ballot: Ballot, candidate: Candidate) {
   claim ballot == withdrawn(old ballot, candidate)
 
-  ballot.retain(marks => marks.is_empty() or marks.any(mark => mark != candidate))
+  ballot.retain(marks => not has_only(marks, candidate))
   for edit marks in ballot { marks.retain(mark => mark != candidate) }
 }
 
@@ -117,8 +138,10 @@ pub fn corrected(take ballot: Ballot, correction: Correction) -> Ballot {
     }
     :remove_rank(rank) => _ = ballot.remove(index_of_rank(rank, ballot.size))
     :put(candidate, rank) => {
+      is_filling = fills_gap(ballot, candidate, rank)
       withdraw(edit ballot, candidate)
-      ballot.insert(index_of_rank(rank, ballot.size + 1), [candidate])
+      index = index_of_rank(rank, ballot.size + 1)
+      if is_filling { ballot[index] = [candidate] } else { ballot.insert(index, [candidate]) }
     }
     :swap(one, other) => {
       check_ranked(ballot, one)
@@ -191,6 +214,39 @@ proof fn inserting_leaves_the_others(rest: [List<Candidate>], at: Int, candidate
   prove rest == rest[..at] + rest[at..]
 }
 
+proof fn filling_leaves_the_others(rest: [List<Candidate>], at: Int, candidate: Candidate) {
+  require 0 <= at < rest.size, rest[at].size == 0
+
+  spec filled = rest[..at] + [[candidate]] + rest[at + 1..]
+  claim others(filled, candidate) == others(rest, candidate) and gaps(filled) < gaps(rest)
+
+  prove rest == rest[..at] + [rest[at]] + rest[at + 1..]
+  ranks_add_up(rest[..at], [rest[at]], candidate)
+  ranks_add_up(rest[..at] + [rest[at]], rest[at + 1..], candidate)
+  ranks_add_up(rest[..at], [[candidate]], candidate)
+  ranks_add_up(rest[..at] + [[candidate]], rest[at + 1..], candidate)
+}
+
+proof fn withdrawing_in_two_parts(ballot: [List<Candidate>], at: Int, candidate: Candidate) {
+  require 0 <= at <= ballot.size
+
+  claim withdrawn(ballot, candidate)
+    == withdrawn(ballot[..at], candidate) + withdrawn(ballot[at..], candidate)
+  claim withdrawn(ballot[..at], candidate).size <= at
+
+  prove ballot == ballot[..at] + ballot[at..]
+}
+
+proof fn gap_keeps_its_rank(ballot: [List<Candidate>], candidate: Candidate, rank: Int) {
+  require stays_skipped(ballot, candidate, rank)
+
+  spec rest = withdrawn(ballot, candidate)
+  claim rank <= rest.size and rest[rank - 1].size == 0
+
+  withdrawing_in_two_parts(ballot, rank - 1, candidate)
+  withdrawing_in_two_parts(ballot[rank - 1..], 1, candidate)
+}
+
 // Taking a candidate out or moving one never loses, reorders or ties anyone else, and never opens a
 // gap that could stop the count.
 pub proof fn moving_one_leaves_the_others(ballot: Ballot, candidate: Candidate, rank: Int) {
@@ -215,8 +271,71 @@ pub proof fn moving_one_leaves_the_others(ballot: Ballot, candidate: Candidate, 
   }
 
   if corrected(ballot, :put(candidate, rank)) returns after {
-    inserting_leaves_the_others(rest, rank - 1, candidate)
+    if stays_skipped(ballot, candidate, rank) {
+      gap_keeps_its_rank(ballot, candidate, rank)
+      filling_leaves_the_others(rest, rank - 1, candidate)
+    } else {
+      inserting_leaves_the_others(rest, rank - 1, candidate)
+    }
+
     unused_ranks_hold_nobody(after, asked_for(ballot, :put(candidate, rank)), candidate)
+  }
+}
+
+proof fn others_in_order(ballot: [List<Candidate>], at: Int, candidate: Candidate) {
+  require 0 <= at <= ballot.size
+
+  claim others(ballot[..at], candidate).is_prefix_of(others(ballot, candidate))
+
+  prove ballot == ballot[..at] + ballot[at..]
+
+  ranks_add_up(ballot[..at], ballot[at..], candidate)
+}
+
+// How many ranks it takes, after `put`, to hold the others who were in the first `heard`.
+spec fn ranks_needed(
+  ballot: [List<Candidate>],
+  candidate: Candidate,
+  rank: Int,
+  heard: Int,
+) -> Int {
+  kept = withdrawn(ballot.first_items(max(heard, 0)), candidate).size
+  if kept < rank or stays_skipped(ballot, candidate, rank) { kept } else { kept + 1 }
+}
+
+proof fn others_need_no_more_ranks(
+  ballot: [List<Candidate>],
+  candidate: Candidate,
+  rank: Int,
+  heard: Int,
+) {
+  require 1 <= rank <= ballot.size, ballot[rank - 1].size == 0, 0 <= heard <= ballot.size
+  require is_possible(ballot, :put(candidate, rank))
+
+  spec whole = asked_for(ballot, :put(candidate, rank))
+  spec needed = ranks_needed(ballot, candidate, rank, heard)
+  claim needed <= heard
+    and needed <= whole.size
+    and others(whole[..needed], candidate) == others(ballot[..heard], candidate)
+
+  rest = withdrawn(ballot, candidate)
+  kept = withdrawn(ballot[..heard], candidate)
+  withdrawing_in_two_parts(ballot, heard, candidate)
+  withdrawing_leaves_the_others(ballot[..heard], candidate)
+  prove kept == rest[..kept.size]
+  if stays_skipped(ballot, candidate, rank) { gap_keeps_its_rank(ballot, candidate, rank) }
+
+  if kept.size < rank {
+    prove whole[..needed] == kept
+  } else if stays_skipped(ballot, candidate, rank) {
+    prove whole[..needed] == kept[..rank - 1] + [[candidate]] + kept[rank..]
+    filling_leaves_the_others(kept, rank - 1, candidate)
+  } else {
+    prove ballot[..heard][..rank - 1] == ballot[..rank - 1]
+    withdrawing_in_two_parts(ballot[..heard], rank - 1, candidate)
+    prove kept.size < heard
+    prove whole[..needed] == kept[..rank - 1] + [[candidate]] + kept[rank - 1..]
+    inserting_leaves_the_others(kept, rank - 1, candidate)
   }
 }
 
@@ -233,5 +352,20 @@ pub proof fn filling_a_gap_pushes_nobody_down(
   claim if corrected(ballot, :put(candidate, rank)) returns after {
     others(ballot.first_items(heard), candidate)
       .is_prefix_of(others(after.first_items(heard), candidate))
+  }
+
+  if corrected(ballot, :put(candidate, rank)) returns after {
+    whole = asked_for(ballot, :put(candidate, rank))
+    needed = ranks_needed(ballot, candidate, rank, min(heard, ballot.size))
+    others_need_no_more_ranks(ballot, candidate, rank, min(heard, ballot.size))
+    prove others(whole[..needed], candidate) == others(ballot.first_items(heard), candidate)
+    if heard <= after.size {
+      prove after.first_items(heard)[..needed] == whole[..needed]
+      others_in_order(after.first_items(heard), needed, candidate)
+    } else {
+      prove after.first_items(heard) == after
+      unused_ranks_hold_nobody(after, whole, candidate)
+      others_in_order(whole, needed, candidate)
+    }
   }
 }

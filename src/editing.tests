@@ -6,6 +6,8 @@ test "each correction" {
   expect corrected(messy, :remove(3)) == [[1], [], [2], [1], [4]]
   expect corrected(messy, :remove_rank(2)) == [[1], [2, 3], [1], [4]]
   expect corrected(messy, :put(3, 1)) == [[3], [1], [], [2], [1], [4]]
+  expect corrected(messy, :put(4, 2)) == [[1], [4], [2, 3], [1]]
+  expect corrected(messy, :put(1, 2)) == [[], [1], [2, 3], [4]]
   expect corrected(messy, :put(5, 6)) == [[1], [], [2, 3], [1], [4], [5]]
   expect corrected(messy, :swap(1, 3)) == [[3], [], [2, 1], [3], [4]]
   expect corrected(messy, :change(1, 5)) == [[5], [], [2, 3], [5], [4]]
@@ -49,6 +51,16 @@ test "remove leaves everyone else alone, and makes no gap" (rows: List<List<Few>
   expect others(after, 1) == others(before, 1) and gaps(after) == gaps(before)
 }
 
+// From the ticket: the rank is skipped, and no earlier one is emptied by the candidate's leaving.
+fn model_fills(ballot: Ballot, candidate: Candidate, rank: Int) -> Bool {
+  for index, marks in ballot {
+    if index + 1 == rank { return marks.size == 0 }
+    if Set.of(marks) == Set.of([candidate]) { return false }
+  }
+
+  false
+}
+
 test "put gives the candidate just that rank, and leaves everyone else alone" (
   rows: List<List<Few>>,
 ) {
@@ -56,7 +68,8 @@ test "put gives the candidate just that rank, and leaves everyone else alone" (
   for rank in 1..=others(before, 1).size + gaps(before) + 1 {
     after = corrected(before, :put(1, rank))
     expect after[rank - 1] == [1] and after.count(marks => marks.has(1)) == 1
-    expect others(after, 1) == others(before, 1) and gaps(after) == gaps(before)
+    expect others(after, 1) == others(before, 1)
+    expect gaps(after) == gaps(before) - (if model_fills(before, 1, rank) { 1 } else { 0 })
   }
 }
 
@@ -112,6 +125,7 @@ fn model_corrected(take ballot: Ballot, correction: Correction) -> Ballot? {
     :add(marks) => next.push(marks)
     :put(candidate, rank) => {
       if rank < 1 or rank > next.size + 1 { return none }
+      if model_fills(ballot, candidate, rank) { _ = next.remove(rank - 1) }
       next.insert(rank - 1, [candidate])
     }
     :remove(one) | :change(one, _) => if not everyone.has(one) { return none }
