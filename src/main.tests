@@ -998,3 +998,53 @@ test "put fills a skipped rank after leaving a tie, but not after closing up an 
     """
   check_ballot("clerk.txt", input, stdout)
 }
+
+test "a name without its middle initial is asked about if it sounds like another" with scenarios {
+  input = "maryann cole>ana delacruz>john mc donald\n1\n"
+  stdout = """
+    This is a practice ballot for Town Clerk.
+    Type names or ballot numbers, best first, with a greater-than sign between them.
+    Type list for the candidates, help for more, or done to finish.
+    At rank 1, "maryann cole" fits 2 candidates: Mary-Ann J. Cole, number 1, and Maryann Coleman, number 2.
+    Who do you mean? Type a ballot number or a name, 0 for nobody, or undo to cancel.
+    Everything you ranked would count.
+    Your first choice is Mary-Ann J. Cole, number 1.
+    Your second choice is Ana M. De La Cruz, number 3.
+    Your third choice is John A. McDonald, number 4.
+    Normalized line: 1>3>4
+    Practice is over. No vote was cast.
+    Normalized line: 1>3>4
+
+    """
+  check_ballot("clerk.txt", input, stdout)
+}
+
+test "a fragment needs a break where it leaves a word out, and keeps the name's order"
+    with scenarios {
+  input = "anadelacruz\ndelacruz ana\nmaryann ann\nana dela\nadd jo mc don\nadd maryann cole\n"
+  stdout = """
+    This is a practice ballot for Town Clerk.
+    Type names or ballot numbers, best first, with a greater-than sign between them.
+    Type list for the candidates, help for more, or done to finish.
+    At rank 1, "anadelacruz" does not start any candidate's name.
+    Who do you mean? Type a ballot number or a name, 0 for nobody, or undo to cancel.
+    At rank 1, "delacruz ana" does not start any candidate's name. In a ranking, choices need a greater-than sign between them.
+    Who do you mean? Type a ballot number or a name, 0 for nobody, or undo to cancel.
+    At rank 1, "maryann ann" does not start any candidate's name. In a ranking, choices need a greater-than sign between them.
+    Who do you mean? Type a ballot number or a name, 0 for nobody, or undo to cancel.
+    Everything you ranked would count.
+    Your first choice is Ana M. De La Cruz, number 3.
+    Normalized line: 3
+    Everything you ranked would count.
+    Your first choice is Ana M. De La Cruz, number 3.
+    Your second choice is John A. McDonald, number 4.
+    Normalized line: 3>4
+    Nothing changed.
+    "maryann cole" fits 2 candidates: Mary-Ann J. Cole, number 1, and Maryann Coleman, number 2.
+    Type the whole correction again, with a ballot number in place of that name. A number alone would start a new ranking.
+    Practice is over. No vote was cast.
+    Normalized line: 3>4
+
+    """
+  check_ballot("clerk.txt", input, stdout)
+}
