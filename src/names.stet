@@ -81,6 +81,19 @@ spec fn sounds_like(fragment: [Text], name: [Text]) -> Bool {
   any first in 0..name.size { name[first..].join("").starts_with(fragment.join("")) }
 }
 
+// The fragment's words divide into runs that each sound like the name from one of its words onward.
+// The last run begins at the word `first`, and the other runs fit in the words before that.
+spec fn fits_in_runs(fragment: [Text], name: [Text]) -> Bool {
+  decreases fragment.size
+
+  fragment.size == 0 or any cut in 0..fragment.size {
+    any first in 0..name.size {
+      name[first..].join("").starts_with(fragment[cut..].join(""))
+        and fits_in_runs(fragment[..cut], name[..first])
+    }
+  }
+}
+
 proof fn joins_from_the_front(words: [Text]) {
   require words.size > 0
   decreases words.size
@@ -119,6 +132,7 @@ pub fn fits(fragment: Name, name: Name) -> Bool {
   }
 
   claim if result { may_fit }
+  claim if may_fit { result == fits_in_runs(fragment.words, name.words) }
 
   // Where either one has its spaces and hyphens never keeps a fragment from fitting.
   claim if may_fit and sounds_like(fragment.words, name.words) { result }

@@ -124,3 +124,63 @@ test "a fragment fits just when it does word by word, or joined up" (
   full = name.map(word => "{word.name}")
   expect fits(Name(typed.join(" ")), Name(full.join(" "))) == model_fits(typed, full)
 }
+
+// From the ticket. Tries every first run, at every word of the name.
+fn model_fits_in_runs(fragment: [Text], name: [Text]) -> Bool {
+  if fragment.is_empty() { return true }
+  for cut in 1..=fragment.size {
+    run = fragment[..cut].join("")
+    for first in 0..name.size {
+      var reached = first
+      while reached < name.size and name[first..=reached].join("").size < run.size { reached += 1 }
+      if name[first..].join("").starts_with(run)
+          and model_fits_in_runs(fragment[cut..], name[reached + 1..]) {
+        return true
+      }
+    }
+  }
+
+  false
+}
+
+// Every name of up to `most` words, from a few that start and continue each other.
+fn small_names(most: Size) -> List<Name> {
+  var longest: List<Text> = [""], all = List<Name>()
+  for _ in 0..most {
+    longest = longest.flat_map(text => ["a", "ab", "b", "ba"].map(word => "{text} {word}"))
+    all.append(longest.map(text => Name(text)))
+  }
+
+  all
+}
+
+test "a fragment fits just when its words divide into runs, for every small fragment and name" {
+  fragments = small_names(3)
+  for name in small_names(4) {
+    for fragment in fragments {
+      expect (fragment.text, name.text, fits(fragment, name))
+        == (fragment.text, name.text, model_fits_in_runs(fragment.words, name.words))
+    }
+  }
+}
+
+// A word of a name, whether the voter types it, and whether with a space before each letter.
+type Heard = (Word, Bool, [Bool; 3])
+
+test "a name fits with any words left out, however the rest is spaced" (heard: List<Heard>) {
+  var typed = ""
+  for (word, is_typed, has_space) in heard {
+    if not is_typed {
+      typed.push(' ')
+      continue
+    }
+
+    for at, letter in word.name.bytes {
+      if has_space[at] { typed.push(' ') }
+      typed.push_char(Char(letter))
+    }
+  }
+
+  name = heard.map(((word, _, _)) => "{word.name}").join(" ")
+  expect fits(Name(typed), Name(name)) == not typed.is_blank()
+}
