@@ -8,7 +8,7 @@
   `1>2`. To read those by digit too, the normalized line would have to change, say to `12>`.
 
 ## Rules that must always hold
-1. A name fragment that fits two candidates, in either way, is never guessed.
+1. A name fragment that fits two candidates is never guessed.
 2. Every choice of mine that would not count is announced, along with the reason.
 3. The normalized line always reads back as the same effective ranking. The only exception is a lone
    number typed while a question is open, which answers it: `1>dan` and then `5` gives `1>5`.
@@ -29,13 +29,15 @@
 12. A digit that's too high in a number pad line is asked about, and never dropped.
 13. A line with a name, a sign or a command in it is never read one digit to a rank.
 14. `put` at a skipped rank never moves anyone else to a later rank.
+15. A fragment with a letter fits a name if its words start words of the name in order, or if, joined
+    up, it starts the name from one of its words onward. Only rule 8 or a stray code prevents that.
 
 ## Other rules that a user would notice
 - A whole name gets no preference: `lee` is asked about if there's both a Lee and a Leena.
 - A fragment is asked about even if all but one of its candidates are already ranked.
-- A fragment fits a name in either of two ways, and neither is preferred. Its words start words of the
-  name in the same order. Or, with spaces and punctuation left out of both, it starts the name from
-  one of the name's words onward.
+- A fragment fits a name or a title when its words can be divided into runs, in order, so that each run,
+  with spaces and punctuation left out, starts the name from one of its words onward. Each run begins
+  at a later word of the name than the run before it reached. No way of dividing is preferred.
 - Apostrophes, what looks like one, and invisible characters are dropped, so `brie` doesn't fit
   O'Brien. Other punctuation separates words.
 - An entry with a comma, semicolon, slash or less-than sign that fits nobody gets the hint about the

@@ -22,9 +22,12 @@ Typing `put kim at rank 4` next breaks the tie, and the normalized line becomes 
 A ranking has `>` between ranks and `=` between tied candidates. Nothing, or `0`, skips a rank. A
 candidate is a ballot number, or the start of any word of the name, in any case and with or without
 accents. You needn't know where a name has its spaces and hyphens: `delacruz` fits Ana De La Cruz, and
-`maryann` fits both Mary-Ann and Maryanne. If an entry fits two candidates or none, you're asked who
-you mean, and can answer with just a number or a name. A tie such as `4=5` is no answer but a new
-ranking, and you're told so.
+`maryann` fits both Mary-Ann and Maryanne. You can leave out a part of the name, such as a middle
+initial, but only if you type a space or other break there: `ana delacruz` fits Ana M. De La Cruz, and
+`anadelacruz` doesn't.
+
+If an entry fits two candidates or none, you're asked who you mean, and can answer with just a number or
+a name. A tie such as `4=5` is no answer but a new ranking, and you're told so.
 
 On a number pad, type one digit for each rank: `312` is `3>1>2`, and `301` is `3>0>1`. That's for a
 line with only digits. In an answer, in a correction, after `contest`, or in a line such as `31>2`,

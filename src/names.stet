@@ -94,38 +94,48 @@ spec fn fits_in_runs(fragment: [Text], name: [Text]) -> Bool {
   }
 }
 
-proof fn joins_from_the_front(words: [Text]) {
-  require words.size > 0
-  decreases words.size
-
-  claim words.join("") == words[0] + words[1..].join("")
-
-  if words.size > 1 { joins_from_the_front(words[..words.size - 1]) }
-}
-
-fn starts_joined(fragment: Name, name: Name) -> Bool {
-  claim result == sounds_like(fragment.words, name.words)
-
-  var rest = name.joined.bytes
-  for at, word in name.words {
-    invariant rest == name.words[at..].join("")
-    invariant every first in 0..at {
-      not name.words[first..].join("").starts_with(fragment.joined)
-    }
-
-    if rest.starts_with(fragment.joined) { return true }
-    proof joins_from_the_front(name.words[at..])
-    rest = rest[word.size..]
+// Returns each place in `name.joined` where the word can end, once. It can go on from any of
+// `ends`, in the same run, or begin a new run at a word of the name that starts at `earliest` or
+// later.
+fn ends_of(word: Str, name: Name, ends: [Size], earliest: Size) -> List<Size> {
+  letters = name.joined.bytes
+  var found = List<Size>(), start = 0
+  for end in ends {
+    if letters[end..].starts_with(word) { found.push(end + word.size) }
   }
 
-  false
+  for part in name.words {
+    if start >= earliest and letters[start..].starts_with(word) { found.push(start + word.size) }
+    start += part.size
+  }
+
+  found.sort()
+  found.dedup()
+  found
 }
 
-// Either each word of the fragment starts a word of the name, in order, or the fragment sounds like
-// the name, since a listener can't hear a space or a hyphen. Neither way is preferred, and nor is a
-// whole name, since someone who types "lee" may be on the way to Leena. A fragment needs a letter,
-// since "3." is likelier to be a slip for ballot number 3 than to mean Option 3. The name needs the
-// fragment's separators, since "lee,kim" is likelier to be two choices than to mean Lee Kim.
+// The first place for a word isn't always the right one. In "A B Bc", "a b c" needs its b to be in
+// the last word. So every place is kept until the next word rules it out.
+fn divides_into_runs(fragment: Name, name: Name) -> Bool {
+  claim result == fits_in_runs(fragment.words, name.words)
+
+  // Where many names share a first word, this check makes the search twice as fast.
+  if fragment.words is [_, .., last] and not name.joined.contains(last) { return false }
+
+  var ends = List<Size>(), earliest: Size = 0
+  for word in fragment.words {
+    ends = ends_of(word, name, ends, earliest)
+    earliest = ends.min() else return false
+  }
+
+  true
+}
+
+// A listener can't hear a space or a hyphen, and may leave out a word such as a middle initial. No
+// fit is preferred, even a whole name, since someone who types "lee" may be on the way to Leena. A
+// fragment needs a letter, since "3." is likelier to be a slip for ballot number 3 than to mean
+// Option 3. The name needs the fragment's separators, since "lee,kim" is likelier to be two choices
+// than to mean Lee Kim.
 pub fn fits(fragment: Name, name: Name) -> Bool {
   spec may_fit = has_letter(fragment.words) and every separator: Separator {
     if has_separator(fragment.text, separator) { has_separator(name.text, separator) }
@@ -144,23 +154,7 @@ pub fn fits(fragment: Name, name: Name) -> Bool {
         or any word in name.words { word.starts_with(fragment.words[0]) })
   }
 
-  // No word of a fragment is left out to make it fit.
-  claim if result and not sounds_like(fragment.words, name.words) {
-    fragment.words.size <= name.words.size and every start in fragment.words {
-      any word in name.words { word.starts_with(start) }
-    }
-  }
-
-  var matched = 0
-  for word in name.words {
-    invariant matched <= fragment.words.size and every i in 0..matched {
-      any fitting in name.words { fitting.starts_with(fragment.words[i]) }
-    }
-
-    if fragment.words.get(matched) is some(start) and word.starts_with(start) { matched += 1 }
-  }
-
-  (matched == fragment.words.size or starts_joined(fragment, name))
+  divides_into_runs(fragment, name)
     and has_letter(fragment.words)
     and fragment.separators.all(separator => name.separators.has(separator))
 }

@@ -29,8 +29,13 @@ test "a joined fragment may begin at any word, but not inside one or after an ap
   expect found(names, each("elacruz", "anacruz", "delacruzz", "brien")) == []
 }
 
-test "neither way of fitting is preferred" {
-  expect found(["Ann Lee", "Al Green"], "a l") == [1, 2]
+test "no way of fitting is preferred" { expect found(["Ann Lee", "Al Green"], "a l") == [1, 2] }
+
+test "a word may be left out at a break, and no word of the name is used twice" {
+  names = ["Ana M. De La Cruz", "A B Bc"]
+  expect found(names, each("ana delacruz", "anam lac", "an a d e cruz")) == [1]
+  expect found(names, "a b c") == [2]
+  expect found(names, each("anadelacruz", "dela la", "del lac", "ana ela")) == []
 }
 
 test "a name needs each of a fragment's separators, anywhere and any number of times" {
@@ -108,21 +113,23 @@ fn model_fits_by_words(fragment: [Text], name: [Text]) -> Bool {
   false
 }
 
-fn model_fits(fragment: [Text], name: [Text]) -> Bool {
+fn model_fits_joined(fragment: [Text], name: [Text]) -> Bool {
   for at in 0..name.size {
     if name[at..].join("").starts_with(fragment.join("")) { return true }
   }
 
-  model_fits_by_words(fragment, name)
+  false
 }
 
-test "a fragment fits just when it does word by word, or joined up" (
+test "a fragment fits just when it does in runs, as any does that fits word by word or joined up" (
   fragment: [Word; 3],
   name: [Word; 5],
 ) {
   typed = fragment[..each(1..=3)].map(word => "{word.name}")
   full = name.map(word => "{word.name}")
-  expect fits(Name(typed.join(" ")), Name(full.join(" "))) == model_fits(typed, full)
+  does_fit = fits(Name(typed.join(" ")), Name(full.join(" ")))
+  expect does_fit == model_fits_in_runs(typed, full)
+  if model_fits_by_words(typed, full) or model_fits_joined(typed, full) { expect does_fit }
 }
 
 // From the ticket. Tries every first run, at every word of the name.
