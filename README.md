@@ -101,9 +101,10 @@ which are listed below. A mark is one candidate at one rank. The effective ranki
   understood, there's no new ballot. The candidates found for a question are just those that its
   entry fits.
 - **What fits a name.** A fragment never fits if it has no letter, or has a comma, semicolon, slash or
-  less-than sign that the name lacks. Otherwise it fits if, ignoring the breaks between words, it
-  starts the name from one of the name's words onward, as `delacruz` does Ana De La Cruz. Failing
-  that, it can fit only if each of its words starts a word of the name.
+  less-than sign that the name lacks. Otherwise it fits exactly when its words can be divided into
+  runs that each start the name from one of its words onward, ignoring the breaks between words, and
+  that each begin past the word that the run before reached. So it fits if it's one such run, as
+  `delacruz` is for Ana De La Cruz, or if its words start words of the name in order.
 - **The number pad.** A line of two or more digits has one rank for each digit, in order, unless it
   answers a question or is itself a ballot number, as `12` is with twelve candidates. No other line is
   read that way. If a digit is too high, there's no new ballot. Every digit is kept, and a question is
@@ -149,9 +150,9 @@ and sums that the compiler couldn't prove safe are checked at run time.
 
 Only tested:
 
-- The rest of what fits a name or a title: that several words fit one by one and in order, what a letter
-  is, which characters are those four signs, and how case, accents, hyphens, apostrophes and invisible
-  characters are treated.
+- The rest of what fits a name or a title: how text is divided into words, what a letter is, which
+  characters are those four signs, and how case, accents, hyphens, apostrophes and invisible characters
+  are treated.
 - Which lines are taken for a correction, a move or a review, how they're split into words, and that a
   well-formed correction is understood. It's proved that a line that starts with a digit is none of those.
 - What you hear in a question, or after "Nothing changed": the rank, the entry, the candidates that are

@@ -3,11 +3,14 @@ import text_search
 import unicode
 import ./counting { Candidate }
 
+part runs
+
 // A name or a fragment, as words without case, accents or punctuation.
 type Words = List<Text>
 
 // A candidate's name, or a typed fragment of one.
 pub type Name { pub readonly text: Text, words: Words, joined: Text, separators: List<Separator> }
+  claim every word in @words { word.size > 0 }
   claim @joined == @words.join("")
   claim every separator: Separator {
     @separators.has(separator) == has_separator(@text, separator)
@@ -81,6 +84,16 @@ spec fn sounds_like(fragment: [Text], name: [Text]) -> Bool {
   any first in 0..name.size { name[first..].join("").starts_with(fragment.join("")) }
 }
 
+// Each word of the fragment starts a word of the name, in the same order.
+spec fn fits_by_words(fragment: [Text], name: [Text]) -> Bool {
+  decreases fragment.size
+
+  last = fragment.last() else return true
+  any at in 0..name.size {
+    name[at].starts_with(last) and fits_by_words(fragment[..fragment.size - 1], name[..at])
+  }
+}
+
 // The fragment's words divide into runs that each sound like the name from one of its words onward.
 // The last run begins at the word `first`, and the other runs fit in the words before that.
 spec fn fits_in_runs(fragment: [Text], name: [Text]) -> Bool {
@@ -98,13 +111,36 @@ spec fn fits_in_runs(fragment: [Text], name: [Text]) -> Bool {
 // `ends`, in the same run, or begin a new run at a word of the name that starts at `earliest` or
 // later.
 fn ends_of(word: Str, name: Name, ends: [Size], earliest: Size) -> List<Size> {
+  proved require every end in ends { end <= name.joined.size }
+
+  claim every end in result { end <= name.joined.size }
+  claim every end: Size {
+    result.has(end)
+      == (continues_run(word, name.words, ends, end)
+        or begins_run(word, name.words, earliest, name.words.size, end))
+  }
+
   letters = name.joined.bytes
   var found = List<Size>(), start = 0
-  for end in ends {
+  for at, end in ends {
+    invariant every place in found { place <= letters.size }
+    invariant every place: Size {
+      found.has(place) == continues_run(word, name.words, ends[..at], place)
+    }
+
     if letters[end..].starts_with(word) { found.push(end + word.size) }
   }
 
-  for part in name.words {
+  for at, part in name.words {
+    invariant start == start_of(name.words, at)
+    invariant every place in found { place <= letters.size }
+    invariant every place: Size {
+      found.has(place)
+        == (continues_run(word, name.words, ends, place)
+          or begins_run(word, name.words, earliest, at, place))
+    }
+
+    proof joins_in_two(name.words, at)
     if start >= earliest and letters[start..].starts_with(word) { found.push(start + word.size) }
     start += part.size
   }
@@ -120,11 +156,21 @@ fn divides_into_runs(fragment: Name, name: Name) -> Bool {
   claim result == fits_in_runs(fragment.words, name.words)
 
   // Where many names share a first word, this check makes the search twice as fast.
+  proof last_word_is_in_the_name(fragment.words, name.words)
   if fragment.words is [_, .., last] and not name.joined.contains(last) { return false }
 
   var ends = List<Size>(), earliest: Size = 0
-  for word in fragment.words {
+  for at, word in fragment.words {
+    invariant every end in ends { end <= name.joined.size }
+    invariant are_ends(fragment.words[..at], name.words, ends)
+    invariant is_earliest(fragment.words[..at], name.words, earliest)
+    invariant fits_in_runs(fragment.words[..at], name.words)
+
+    spec before = ends
     ends = ends_of(word, name, ends, earliest)
+    proof next_word_ends(fragment.words[..at + 1], name.words, before, earliest, ends)
+    proof ends_tell_what_fits(fragment.words[..at + 1], name.words, ends)
+    proof front_fits_too(fragment.words, name.words, at + 1)
     earliest = ends.min() else return false
   }
 
@@ -147,6 +193,9 @@ pub fn fits(fragment: Name, name: Name) -> Bool {
   // Where either one has its spaces and hyphens never keeps a fragment from fitting.
   claim if may_fit and sounds_like(fragment.words, name.words) { result }
 
+  // Nor does leaving out some of the name's words, or the ends of others.
+  claim if may_fit and fits_by_words(fragment.words, name.words) { result }
+
   // A fragment of one word fits wherever in the name that word starts.
   claim if fragment.words.size == 1 and may_fit {
     result
@@ -154,6 +203,8 @@ pub fn fits(fragment: Name, name: Name) -> Bool {
         or any word in name.words { word.starts_with(fragment.words[0]) })
   }
 
+  proof each_word_is_a_run(fragment.words, name.words)
+  proof words_start_runs(name.words)
   divides_into_runs(fragment, name)
     and has_letter(fragment.words)
     and fragment.separators.all(separator => name.separators.has(separator))
