@@ -3,6 +3,7 @@ import server/scenarios { CommandResult, becomes_true, run_command, start_comman
 import ./samples
 
 const example: [u8] = embed "../examples/willow-creek.txt"
+const schools_example: [u8] = embed "../examples/willow-creek-schools.txt"
 
 const strict_file = """
   contest: Auditor
@@ -32,6 +33,7 @@ fn with_tool(scene: fn()) {
     autostart: false,
     files: [
       ("mayor", example.utf8_lossy()),
+      ("schools", schools_example.utf8_lossy()),
       ("board", samples.board_file),
       ("bad", "ties: maybe\nBob"),
       ("mayor.txt", samples.mayor_file),
@@ -1047,4 +1049,39 @@ test "a fragment needs a break where it leaves a word out, and keeps the name's 
 
     """
   check_ballot("clerk.txt", input, stdout)
+}
+
+test "a control code that Unicode calls white space is ignored only at the ends of a line"
+    with scenarios {
+  input = "ma\u{c}ria\n1\r\nadd be\u{b}n\ncontest sch\u{85}ool\n2\r>3\n\u{c}2\n"
+  stdout = """
+    This is a practice ballot with 2 contests.
+    Type names or ballot numbers, best first, with a greater-than sign between them.
+    Type list for the candidates, next for the next contest, help for more, or done to finish.
+    Contest 1 of 2 is Mayor of Willow Creek.
+    At rank 1, "ma\u{fffd}ria" does not start any candidate's name.
+    Who do you mean? Type a ballot number or a name, 0 for nobody, or undo to cancel.
+    Everything you ranked would count.
+    Your first choice is Maria Okafor, number 1.
+    Normalized line: 1
+    Nothing changed.
+    "be\u{fffd}n" does not start any candidate's name.
+    Nothing changed.
+    To go to a contest, type a line like: contest 2.
+    Contest 1 of 2 is Mayor of Willow Creek.
+    Contest 2 of 2 is School Board.
+    At rank 1, "2\u{fffd}" does not start any candidate's name.
+    Who do you mean? Type a ballot number or a name, 0 for nobody, or undo to cancel.
+    Everything you ranked would count.
+    Your first choice is Ben Tran, number 2.
+    Your second choice is Lee Novak, number 3.
+    Normalized line: 2>3
+    Practice is over. No vote was cast.
+    Contest 1 of 2 is Mayor of Willow Creek.
+    Normalized line: 2>3
+    Contest 2 of 2 is School Board.
+    You have no ranking for this contest.
+
+    """
+  check_ballot("mayor schools", input, stdout)
 }
