@@ -82,7 +82,7 @@ pub fn identify(candidates: [Name], entry: Str) -> Candidate? fails Doubt {
   spec fragment = Name(typed)
   spec is_digits = typed.size > 0 and every byte in typed.bytes { byte.is_digit() }
   spec is_plain = every c in typed.char_list() {
-    Int(c) is not 0..=8 | 0x0e..=0x1f | 0x7f..=0x84 | 0x86..=0x9f | 0xfffd
+    Int(c) is not 0..=8 | 0x0a..=0x1f | 0x7f..=0x9f | 0xfffd
   }
 
   // A fragment stands for a candidate exactly when it fits that candidate and no other.

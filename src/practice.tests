@@ -283,3 +283,71 @@ test "any title and typed line are spoken as plain text" (title: Text, typed: Te
     expect are_speakable(practice.respond(line)) and are_speakable(practice.farewell())
   }
 }
+
+// Each kind of ranking, answer, correction, request and move.
+const every_kind: List<Text> = [
+  "maria",
+  "4",
+  "312",
+  "mar ben",
+  "dana k > 2=lee",
+  "1>>hill",
+  "add ben",
+  "add > 2",
+  "remove rank 1",
+  "put lee at rank 1",
+  "swap 1 and 2",
+  "change rank 1 to 2 = 3",
+  "undo",
+  "next",
+  "review",
+  "contest 2",
+  "contest sch dis",
+]
+
+// The two lines get the same reply, and leave the same state.
+fn check_same(practice: Practice, line: Str, stand_in: Str) {
+  var one = copy practice, other = copy practice
+  expect (line, one.respond(line)) == (line, other.respond(stand_in))
+  expect (line, one.respond("read"), one.farewell())
+    == (line, other.respond("read"), other.farewell())
+}
+
+// Tries `odd` between any two characters of every kind of line, and in place of its spaces.
+fn check_inside(practice: Practice, odd: Char, stand_in: Str) {
+  for line in every_kind {
+    check_same(practice, line.replace(" ", "{odd}"), line.replace(" ", stand_in))
+    for at in 1..line.size {
+      check_same(practice, "{line[..at]}{odd}{line[at..]}", "{line[..at]}{stand_in}{line[at..]}")
+    }
+  }
+}
+
+// A ballot with no ranking, one with a ranking, and one with an open question.
+fn states() -> List<Practice> {
+  ["", "1>2", "1>dan"].map(line => {
+    var practice = ballot()
+    _ = practice.respond(line)
+    practice
+  })
+}
+
+fn is_control(c: Char) -> Bool { unicode.category(c) is :control }
+
+test "inside any line, every control code but the tab gets the reply that Ctrl-A does" {
+  codes = samples.all_chars().filter(c => is_control(c) and c != '\t')
+  for practice in states() {
+    for code in codes { check_inside(practice, code, "\u{1}") }
+  }
+}
+
+test "at the ends of any line, all white space is ignored" {
+  spaces = samples.all_chars().filter(c => c.is_space())
+  for practice in states() {
+    for space in spaces {
+      for line in every_kind + [""] {
+        check_same(practice, "{space} {space}{line}{space} {space}", line)
+      }
+    }
+  }
+}
