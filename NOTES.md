@@ -49,6 +49,8 @@
   such as `3.`, fits nobody, even if a name has those digits.
 - An entry with a control code in it, such as an arrow key sends, or with U+FFFD, fits nobody. A tab
   is just a space.
+- Ctrl-K, Ctrl-L, a carriage return and U+0085 are ignored at the ends of a line. Anywhere else, even
+  beside a sign or a space, each gets the reply that Ctrl-A would.
 - A contest chooses from just the options for ties, skipped ranks and repeats that README.md lists.
 - A rank is judged as a tie before it's judged as a repeat, so the repeat rule sees the second rank of
   `mar>mar=lee` only if ties are allowed.

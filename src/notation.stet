@@ -13,6 +13,22 @@ pub type Doubt = no_such_number | no_such_name | several(List<Candidate>)
 // An entry that isn't understood, and where it is in its Entries.
 pub data Question { rank_index: Size, position: Size, typed: Text, doubt: Doubt }
 
+// These control codes count as white space in Unicode, so they would be trimmed off an entry or
+// divide a command's words. U+FFFD does neither, and is how any control code is quoted.
+table stand_in_for(c: Char) -> Char {
+  '\n'..='\r' or '\u{85}' => '\u{fffd}'
+  else                    => c
+}
+
+// Every typed line goes through this before anything reads it.
+pub fn tidy(typed: Str) -> Text {
+  claim result.char_list() == unicode.trim(typed).char_list().map(c => stand_in_for(c))
+
+  var line = ""
+  for c in unicode.trim(typed).chars { line.push_char(stand_in_for(c)) }
+  line
+}
+
 pub fn split_tie(text: Str) -> List<Text> {
   claim result == text.parts('=')
 
@@ -62,7 +78,7 @@ pub fn split_ranking(candidates: [Name], line: Str) -> Entries {
 // a letter that was lost.
 pub fn has_stray_code(text: Str) -> Bool {
   text.char_list()
-    .any(c => c is '\u{0}'..='\u{1f}' | '\u{7f}'..='\u{9f}' | '\u{fffd}' and not c.is_space())
+    .any(c => c is '\u{0}'..='\u{1f}' | '\u{7f}'..='\u{9f}' | '\u{fffd}' and c != '\t')
 }
 
 // The entries are all ballot numbers, or 0.

@@ -56,7 +56,8 @@ fn read_command(input: [u8]) -> Command? {
   // A normalized line starts with a digit, and must never be taken for a command.
   claim if input.size > 0 and input[0].is_digit() { result is none }
 
-  words = try corrections.command_words(try input.utf8())
+  if input.get(0) is some(byte) and byte.is_digit() { return none }
+  words = try corrections.command_words(notation.tidy(try input.utf8()))
   match words {
     ["next"] => :next
     ["back"] => :back
@@ -212,7 +213,7 @@ pub fn Practice.respond(edit self, input: [u8]) -> List<Text> {
       and session.is_turn(
         old @sessions[here],
         @sessions[here],
-        unicode.trim(input.utf8() else ""),
+        notation.tidy(input.utf8() else ""),
         result,
       )
   }

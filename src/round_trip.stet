@@ -68,3 +68,24 @@ proof fn normalized_line_is_no_pad_line(candidates: [Name], ranking: Ballot) {
 
   claim not is_pad_line(candidates, normalized_line(ranking))
 }
+
+proof fn numeric_characters(text: [u8]) {
+  require is_numeric(text)
+  decreases text.size
+
+  claim every code in utf8_chars(text) { '0' <= code <= '>' }
+
+  if text.size > 0 { numeric_characters(text[1..]) }
+}
+
+pub proof fn tidying_keeps_a_numeric_line(line: Str) {
+  require is_numeric(line)
+
+  claim tidy(line) == line
+
+  numeric_characters(line)
+  prove unicode.trim(line) == line
+  prove tidy(line).char_list() == line.char_list()
+  unicode.utf8_round_trips_text(line)
+  unicode.utf8_round_trips_text(tidy(line))
+}

@@ -1,6 +1,5 @@
 // The conversation with a voter: each typed line gets a few sentences in reply.
 import printf
-import unicode
 import ./contest { Contest }
 import ./corrections { Misuse, Verb }
 import ./counting { Ballot }
@@ -225,7 +224,7 @@ fn Session.enter_or_answer(edit self, line: Str) -> List<Text> {
 }
 
 pub fn Session.respond(edit self, input: [u8]) -> List<Text> {
-  spec typed = unicode.trim(input.utf8() else "")
+  spec typed = notation.tidy(input.utf8() else "")
 
   claim is_turn(old self, self, typed, result)
   claim asks_about_high_digit(old self, self, typed)
@@ -239,7 +238,7 @@ pub fn Session.respond(edit self, input: [u8]) -> List<Text> {
 
   // Replacing the bad bytes could turn one name into the start of another.
   text = input.utf8() else return ["That line is not UTF-8 text. Nothing changed."]
-  line = unicode.trim(text)
+  line = notation.tidy(text)
   if line.is_empty() { return [] }
   if Request.from_name(line.lower_ascii()) is some(request) { return @serve(request) }
   if corrections.split_verb(line) is some((verb, words)) { return @correct(verb, words) }

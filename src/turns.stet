@@ -151,7 +151,7 @@ spec fn is_served(before: Session, after: Session, request: Request, sentences: 
   }
 }
 
-// `line` is what was typed, less the spaces around it. It's empty for a line that isn't UTF-8.
+// `line` is what was typed, once it's tidied. It's empty for a line that isn't UTF-8.
 pub spec fn is_turn(before: Session, after: Session, line: Str, sentences: [Text]) -> Bool {
   if line.size == 0 {
     is_unchanged(before, after)
@@ -179,7 +179,7 @@ pub proof fn typed_back_line_reads_the_same(
 
   require earlier.history.has(ballot), before.contest == earlier.contest
   require before.pending is none or line.has('>') or line.has('=')
-  require is_turn(before, after, unicode.trim(line), sentences)
+  require is_turn(before, after, notation.tidy(line), sentences)
 
   claim after.pending is none and after.history.last() == some(ranking)
   claim counting.count(before.contest.rules, ranking).ranking == ranking
@@ -187,5 +187,5 @@ pub proof fn typed_back_line_reads_the_same(
 
   notation.normalized_line_reads_back(earlier.contest.candidates, earlier.contest.rules, ballot)
   notation.normalized_line_is_numeric(ranking)
-  prove unicode.trim(line) == line
+  notation.tidying_keeps_a_numeric_line(line)
 }
