@@ -1085,3 +1085,29 @@ test "a control code that Unicode calls white space is ignored only at the ends 
     """
   check_ballot("mayor schools", input, stdout)
 }
+
+test "a tab or another kind of space is heard as an ordinary one" with scenarios {
+  input = "mar\tben\n3\t1\t2\nmar\u{a0}ben\nmaria\tokafor\nadd\u{3000}ben\n"
+  stdout = """
+    This is a practice ballot for Mayor of Willow Creek.
+    Type names or ballot numbers, best first, with a greater-than sign between them.
+    Type list for the candidates, help for more, or done to finish.
+    At rank 1, "mar ben" does not start any candidate's name. In a ranking, choices need a greater-than sign between them.
+    Who do you mean? Type a ballot number or a name, 0 for nobody, or undo to cancel.
+    At rank 1, "3 1 2" does not start any candidate's name. In a ranking, choices need a greater-than sign between them.
+    Who do you mean? Type a ballot number or a name, 0 for nobody, or undo to cancel.
+    At rank 1, "mar ben" does not start any candidate's name. In a ranking, choices need a greater-than sign between them.
+    Who do you mean? Type a ballot number or a name, 0 for nobody, or undo to cancel.
+    Everything you ranked would count.
+    Your first choice is Maria Okafor, number 1.
+    Normalized line: 1
+    Everything you ranked would count.
+    Your first choice is Maria Okafor, number 1.
+    Your second choice is Ben Tran, number 2.
+    Normalized line: 1>2
+    Practice is over. No vote was cast.
+    Normalized line: 1>2
+
+    """
+  check_ballot("mayor", input, stdout)
+}
