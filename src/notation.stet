@@ -24,6 +24,9 @@ table stand_in_for(c: Char) -> Char {
 pub fn tidy(typed: Str) -> Text {
   claim result.char_list() == unicode.trim(typed).char_list().map(c => stand_in_for(c))
 
+  // No reader of the line can treat one kind of white space differently from another.
+  claim every c in result.char_list() { c == ' ' or not c.is_space() }
+
   var line = ""
   for c in unicode.trim(typed).chars { line.push_char(stand_in_for(c)) }
   line

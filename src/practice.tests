@@ -341,6 +341,13 @@ test "inside any line, every control code but the tab gets the reply that Ctrl-A
   }
 }
 
+test "inside any line, a tab or any white space that's no control code gets a space's reply" {
+  spaces = samples.all_chars().filter(c => c == '\t' or (c.is_space() and not is_control(c)))
+  for practice in states() {
+    for space in spaces { check_inside(practice, space, " ") }
+  }
+}
+
 test "at the ends of any line, all white space is ignored" {
   spaces = samples.all_chars().filter(c => c.is_space())
   for practice in states() {
