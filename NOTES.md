@@ -31,6 +31,8 @@
 14. `put` at a skipped rank never moves anyone else to a later rank.
 15. A fragment with a letter fits a name if its words start words of the name in order, or if, joined
     up, it starts the name from one of its words onward. Only rule 8 or a stray code prevents that.
+16. In a line that I type, a tab always acts as a space, and an entry with any other control code in it
+    fits nobody.
 
 ## Other rules that a user would notice
 - A whole name gets no preference: `lee` is asked about if there's both a Lee and a Leena.
@@ -47,8 +49,9 @@
   or is a ballot number as the open question above says. Any space at its ends is ignored, even a tab.
 - Otherwise an entry of just the digits 0 to 9 is one ballot number. Any other entry with no letter,
   such as `3.`, fits nobody, even if a name has those digits.
-- An entry with a control code in it, such as an arrow key sends, or with U+FFFD, fits nobody. A tab
-  is just a space.
+- An entry with a control code in it, such as an arrow key sends, or with U+FFFD, fits nobody.
+- A tab, or any white space that isn't a control code, gets the reply that an ordinary space would, and
+  is quoted as one. In a contest file, a tab inside a value is refused.
 - Ctrl-K, Ctrl-L, a carriage return and U+0085 are ignored at the ends of a line. Anywhere else, even
   beside a sign or a space, each gets the reply that Ctrl-A would.
 - A contest chooses from just the options for ties, skipped ranks and repeats that README.md lists.

@@ -100,6 +100,8 @@ which are listed below. A mark is one candidate at one rank. The effective ranki
   number means that ballot number, and one that's too high isn't understood. If any entry isn't
   understood, there's no new ballot. The candidates found for a question are just those that its
   entry fits.
+- **White space.** Before a line is read, the white space at its ends is dropped, and none is left
+  inside it but ordinary spaces.
 - **What fits a name.** A fragment never fits if it has no letter, or has a comma, semicolon, slash or
   less-than sign that the name lacks. Otherwise it fits exactly when its words can be divided into
   runs that each start the name from one of its words onward, ignoring the breaks between words, and
@@ -129,7 +131,8 @@ which are listed below. A mark is one candidate at one rank. The effective ranki
   rank that isn't there, or an open question. `remove` and `put` of a candidate leave everyone else's
   order and ties alone, and add no skipped rank. `put` at a skipped rank moves nobody else to a later
   rank. They can still change who counts: after `1>>2>>3`, `remove 2` leaves two skipped ranks in a row,
-  which may stop the count.
+  which may stop the count. If a correction is refused for a name that fits several candidates, the
+  reply ends by saying to type it all again.
 - **The conversation.** An answer replaces just the entry that was asked about. `undo` cancels the
   question, or else goes back one ballot. `read`, `list`, `rules`, `help`, `done` and `quit` change
   neither. After any change, the reply gives the open question or the readback of the current ballot,
@@ -157,6 +160,9 @@ Only tested:
   well-formed correction is understood. It's proved that a line that starts with a digit is none of those.
 - What you hear in a question, or after "Nothing changed": the rank, the entry, the candidates that are
   listed, and that a hint is given and is about that entry.
+- That inside a line, a tab or any white space that isn't a control code gets the reply that a space
+  does, and every other control code the reply that Ctrl-A does. Each is tried at each place in every
+  kind of line.
 - That a number pad line gets the same whole reply as it would with greater-than signs.
 - That everything is plain text with no control codes. The tests hear every kind of reply, with drawn
   titles, names and typed lines, and with each control code in each of those.

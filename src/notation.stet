@@ -13,11 +13,14 @@ pub type Doubt = no_such_number | no_such_name | several(List<Candidate>)
 // An entry that isn't understood, and where it is in its Entries.
 pub data Question { rank_index: Size, position: Size, typed: Text, doubt: Doubt }
 
-// These control codes count as white space in Unicode, so they would be trimmed off an entry or
-// divide a command's words. U+FFFD does neither, and is how any control code is quoted.
-table stand_in_for(c: Char) -> Char {
-  '\n'..='\r' or '\u{85}' => '\u{fffd}'
-  else                    => c
+// Some control codes are white space to Unicode, so they would be trimmed off an entry or divide a
+// command's words. U+FFFD does neither, and is how any control code is quoted.
+fn stand_in_for(c: Char) -> Char {
+  match c {
+    '\n'..='\r' | '\u{85}' => '\u{fffd}'
+    _ if c.is_space() => ' '
+    else => c
+  }
 }
 
 // Every typed line goes through this before anything reads it.
