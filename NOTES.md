@@ -1,11 +1,7 @@
 # Notes
 
 ## Open questions
-- With ten or more candidates, should `12` be candidate 12, or `1>2` from a number pad? The number pad
-  ticket says `1>2`. But `12` is also the normalized line for candidate 12 alone, and rule 3 says that
-  it reads back the same. So a line that is one of the contest's ballot numbers, with no 0 in front,
-  still means that candidate. With twelve candidates that's just `10`, `11` and `12`, and `120` gives
-  `1>2`. To read those by digit too, the normalized line would have to change, say to `12>`.
+None.
 
 ## Rules that must always hold
 1. A name fragment that fits two candidates is never guessed.
@@ -46,7 +42,9 @@
   greater-than sign, as one with a space does. The wide, small and upright forms of those signs count
   as the same signs, and so do the Arabic comma and semicolon and the ideographic comma.
 - A line of two or more of the digits 0 to 9 has one rank for each digit, unless it answers a question
-  or is a ballot number as the open question above says. Any space at its ends is ignored, even a tab.
+  or is a ballot number. Any space at its ends is ignored, even a tab.
+- A line that's one of the contest's ballot numbers, with no 0 in front, is that candidate. With twelve
+  candidates that's `10`, `11` and `12`, and `120` gives `1>2`.
 - Otherwise an entry of just the digits 0 to 9 is one ballot number. Any other entry with no letter,
   such as `3.`, fits nobody, even if a name has those digits.
 - An entry with a control code in it, such as an arrow key sends, or with U+FFFD, fits nobody.
@@ -80,6 +78,8 @@
   it all again with a ballot number, since a number alone would start a new ranking.
 - While a question is open, a line with `=` and no `>` that's taken as a ranking replaces the whole
   ranking. Its reply begins "A tie cannot answer a question, so this is a new ranking."
+- A step that changes nothing, such as retyping the same ranking, is no step for `undo`, which takes
+  back the change before it.
 - A blank line gets no reply, and a line that isn't UTF-8 is refused.
 - After a refused correction or a line that isn't UTF-8, the earlier ranking stands, and the farewell
   gives its line with exit code 0.
