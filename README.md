@@ -171,7 +171,8 @@ Only tested:
 - Reading the rules and candidates from the contest files, when the practice ends, and the exit codes.
 - The wording of the greeting, `list`, `rules` and `help`, and which rules are said to differ on a move.
 - Size: a script runs 1,000 candidates and a line of 100,000 entries through the built program, alone
-  and on a ballot of 200 such contests. It also runs a line of 100,000 digits.
+  and on a ballot of 200 such contests. It also runs lines of 100,000 digits, names with tabs and
+  skipped ranks, and a name of 1,000 words.
 
 Counting with its reasons, corrections, the conversation and a whole ballot are also each compared
 with a plain model. It hasn't been tried with a real screen reader.

@@ -55,3 +55,24 @@ yes 1023456789 | head -n 10000 | tr -d '\n' > digits
 sed 's/./&>/g' digits | "$PROGRAM" contest > again
 cmp out again
 expect_equal "the digits' line" "$(tail -n 1 out)" "Normalized line: 1>2>3>4>5>6>7>8>9"
+
+# A line of 100,000 names of two words gets the same reply with a tab in each as with a space.
+for _ in $(seq 100); do seq 1000; done | sed 's/.*/person n&x/' | paste -s -d '>' - > spaced
+"$PROGRAM" contest < spaced > out
+tr ' ' '\t' < spaced | "$PROGRAM" contest > again
+cmp out again
+expect_equal "the names' line" "$(tail -n 1 out)" "Normalized line: $(seq 1000 | paste -s -d '>' -)"
+
+# This fragment can be divided in more ways than could ever be tried, and none of them fits.
+{
+  printf 'contest: Long\nties: stop\nskipped ranks: stop\nrepeats: stop\n'
+  echo "candidate: b $(yes a | head -n 1000 | paste -s -d ' ' -)"
+} > long
+printf '%s b\nundo\n' "$(yes a | head -n 500 | paste -s -d ' ' -)" | "$PROGRAM" long > out
+expect_equal "questions about the long fragment" "$(grep -c 'does not start any' out)" 1
+
+# The last of 100,000 skipped ranks is filled, and the rank after it stays where it was.
+printf '1%s>2\nput 3 at rank 100001\n' "$(yes '>' | head -n 100000 | tr -d '\n')" |
+  "$PROGRAM" contest > out
+expect_equal "the choice after the filled rank" "$(grep '^Your third choice' out)" \
+  "Your third choice is Person n2x, number 2, moved up from rank 100002."
