@@ -233,8 +233,6 @@ proof fn withdrawing_in_two_parts(ballot: [List<Candidate>], at: Int, candidate:
   claim withdrawn(ballot, candidate)
     == withdrawn(ballot[..at], candidate) + withdrawn(ballot[at..], candidate)
   claim withdrawn(ballot[..at], candidate).size <= at
-
-  prove ballot == ballot[..at] + ballot[at..]
 }
 
 proof fn gap_keeps_its_rank(ballot: [List<Candidate>], candidate: Candidate, rank: Int) {
@@ -242,9 +240,6 @@ proof fn gap_keeps_its_rank(ballot: [List<Candidate>], candidate: Candidate, ran
 
   spec rest = withdrawn(ballot, candidate)
   claim rank <= rest.size and rest[rank - 1].size == 0
-
-  withdrawing_in_two_parts(ballot, rank - 1, candidate)
-  withdrawing_in_two_parts(ballot[rank - 1..], 1, candidate)
 }
 
 // Taking a candidate out or moving one never loses, reorders or ties anyone else, and never opens a
@@ -286,10 +281,6 @@ proof fn others_in_order(ballot: [List<Candidate>], at: Int, candidate: Candidat
   require 0 <= at <= ballot.size
 
   claim others(ballot[..at], candidate).is_prefix_of(others(ballot, candidate))
-
-  prove ballot == ballot[..at] + ballot[at..]
-
-  ranks_add_up(ballot[..at], ballot[at..], candidate)
 }
 
 // How many ranks it takes, after `put`, to hold the others who were in the first `heard`.
@@ -329,12 +320,7 @@ proof fn others_need_no_more_ranks(
     prove whole[..needed] == kept
   } else if stays_skipped(ballot, candidate, rank) {
     prove whole[..needed] == kept[..rank - 1] + [[candidate]] + kept[rank..]
-    filling_leaves_the_others(kept, rank - 1, candidate)
   } else {
-    prove ballot[..heard][..rank - 1] == ballot[..rank - 1]
-    withdrawing_in_two_parts(ballot[..heard], rank - 1, candidate)
-    prove kept.size < heard
-    prove whole[..needed] == kept[..rank - 1] + [[candidate]] + kept[rank - 1..]
     inserting_leaves_the_others(kept, rank - 1, candidate)
   }
 }
@@ -358,12 +344,9 @@ pub proof fn filling_a_gap_pushes_nobody_down(
     whole = asked_for(ballot, :put(candidate, rank))
     needed = ranks_needed(ballot, candidate, rank, min(heard, ballot.size))
     others_need_no_more_ranks(ballot, candidate, rank, min(heard, ballot.size))
-    prove others(whole[..needed], candidate) == others(ballot.first_items(heard), candidate)
     if heard <= after.size {
-      prove after.first_items(heard)[..needed] == whole[..needed]
       others_in_order(after.first_items(heard), needed, candidate)
     } else {
-      prove after.first_items(heard) == after
       unused_ranks_hold_nobody(after, whole, candidate)
       others_in_order(whole, needed, candidate)
     }

@@ -123,7 +123,6 @@ fn ends_of(word: Str, name: Name, ends: [Size], earliest: Size) -> List<Size> {
   letters = name.joined.bytes
   var found = List<Size>(), start = 0
   for at, end in ends {
-    invariant every place in found { place <= letters.size }
     invariant every place: Size {
       found.has(place) == continues_run(word, name.words, ends[..at], place)
     }
@@ -133,7 +132,6 @@ fn ends_of(word: Str, name: Name, ends: [Size], earliest: Size) -> List<Size> {
 
   for at, part in name.words {
     invariant start == start_of(name.words, at)
-    invariant every place in found { place <= letters.size }
     invariant every place: Size {
       found.has(place)
         == (continues_run(word, name.words, ends, place)
@@ -204,7 +202,6 @@ pub fn fits(fragment: Name, name: Name) -> Bool {
   }
 
   proof each_word_is_a_run(fragment.words, name.words)
-  proof words_start_runs(name.words)
   divides_into_runs(fragment, name)
     and has_letter(fragment.words)
     and fragment.separators.all(separator => name.separators.has(separator))

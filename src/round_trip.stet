@@ -85,7 +85,6 @@ pub proof fn tidying_keeps_a_numeric_line(line: Str) {
 
   numeric_characters(line)
   prove unicode.trim(line) == line
-  prove tidy(line).char_list() == line.char_list()
   unicode.utf8_round_trips_text(line)
   unicode.utf8_round_trips_text(tidy(line))
 }

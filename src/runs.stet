@@ -56,11 +56,6 @@ proof fn joins_in_two(words: [Text], at: Int) {
   if at < words.size { joins_in_two(words[..words.size - 1], at) }
 }
 
-proof fn letters_in_two(front: [u8], back: [u8], name: [Text], end: Int) {
-  claim ends_at(front + back, name, end)
-    == (ends_at(back, name, end) and ends_at(front, name, end - back.size))
-}
-
 // A run fits in the name's first `count` words if it fits the whole name and ends within them.
 proof fn run_fits_the_front(run: [u8], name: [Text], first: Int, count: Int) {
   require 0 <= first <= count <= name.size
@@ -70,9 +65,7 @@ proof fn run_fits_the_front(run: [u8], name: [Text], first: Int, count: Int) {
     == (ends_at(run, name, end) and end <= start_of(name, count))
   claim start_of(name, first) <= start_of(name, count)
 
-  joins_in_two(name, count)
   joins_in_two(name[..count], first)
-  prove name[..count][..first] == name[..first]
 }
 
 proof fn last_run_fits_the_front(
@@ -90,11 +83,8 @@ proof fn last_run_fits_the_front(
 
   claim fits_in_runs(fragment, name[..count])
 
-  joins_in_two(fragment[cut..], 1)
   if first >= count { run_fits_the_front([], name, count, first) }
-  prove first < count
   run_fits_the_front(fragment[cut..].join(""), name, first, count)
-  prove name[..count][..first] == name[..first]
 }
 
 proof fn fits_by_its_end(fragment: [Text], name: [Text], count: Int) {
@@ -125,15 +115,6 @@ proof fn fits_by_its_end(fragment: [Text], name: [Text], count: Int) {
     }
   } by {
     run_fits_the_front(fragment[cut..].join(""), name, first, count)
-    prove name[..count][..first] == name[..first]
-    prove is_last_run(
-      fragment,
-      name,
-      cut,
-      first,
-      start_of(name, first) + fragment[cut..].join("").size,
-    )
-    prove can_end(fragment, name, start_of(name, first) + fragment[cut..].join("").size)
   }
 }
 
@@ -145,39 +126,12 @@ proof fn ends_tell_what_fits(fragment: [Text], name: [Text], ends: [Size]) {
     fits_in_runs(fragment, name[..count]) == any end in ends { end <= start_of(name, count) }
   } by {
     fits_by_its_end(fragment, name, count)
-    joins_in_two(name, count)
   }
 
   claim fits_in_runs(fragment, name) == (ends.size > 0)
-
-  fits_by_its_end(fragment, name, name.size)
-  prove name[..name.size] == name
-  if ends.size > 0 { prove can_end(fragment, name, ends[0]) }
 }
 
 // The last word is a run of its own, or else it goes on from the last run of the words before it.
-proof fn last_run_grows(fragment: [Text], name: [Text], cut: Int, first: Int, end: Int) {
-  require 0 <= cut < fragment.size, 0 <= first < name.size
-
-  spec front = fragment[..fragment.size - 1]
-  spec word = fragment[fragment.size - 1]
-  claim is_last_run(fragment, name, cut, first, end)
-    == (ends_at(word, name, end)
-      and if cut == front.size {
-        start_of(name, first) + word.size == end and fits_in_runs(front, name[..first])
-      } else {
-        is_last_run(front, name, cut, first, end - word.size)
-      })
-
-  if cut < front.size {
-    prove fragment[cut..].join("") == front[cut..].join("") + word
-    prove front[..cut] == fragment[..cut]
-    letters_in_two(front[cut..].join(""), word, name, end)
-  } else {
-    prove fragment[cut..].join("") == word
-  }
-}
-
 proof fn last_word_ends(fragment: [Text], name: [Text], end: Int) {
   require fragment.size > 0
 
@@ -195,8 +149,6 @@ proof fn last_word_ends(fragment: [Text], name: [Text], end: Int) {
       == (ends_at(word, name, end)
         and start_of(name, first) + word.size == end
         and fits_in_runs(front, name[..first]))
-  } by {
-    last_run_grows(fragment, name, front.size, first, end)
   }
 
   prove every cut in 0..front.size {
@@ -204,8 +156,6 @@ proof fn last_word_ends(fragment: [Text], name: [Text], end: Int) {
       is_last_run(fragment, name, cut, first, end)
         == (ends_at(word, name, end) and is_last_run(front, name, cut, first, end - word.size))
     }
-  } by {
-    last_run_grows(fragment, name, cut, first, end)
   }
 }
 
@@ -238,11 +188,9 @@ proof fn last_word_is_in_the_name(fragment: [Text], name: [Text]) {
   if fragment.size > 0 {
     word = fragment[fragment.size - 1]
     fits_by_its_end(fragment, name, name.size)
-    prove name[..name.size] == name
     prove every end in 0..=start_of(name, name.size) {
       if can_end(fragment, name, end) { name.join("").contains(word) }
     } by {
-      last_word_ends(fragment, name, end)
       prove appears_at(name.join(""), word, end - word.size)
     }
   }
@@ -256,31 +204,20 @@ proof fn front_fits_too(fragment: [Text], name: [Text], count: Int) {
 
   if 0 < count < fragment.size {
     front = fragment[..fragment.size - 1]
-    prove name[..name.size] == name
     fits_by_its_end(fragment, name, name.size)
     fits_by_its_end(front, name, name.size)
     prove every first in 0..name.size {
       if fits_in_runs(front, name[..first]) { fits_in_runs(front, name) }
     } by {
       fits_by_its_end(front, name, first)
-      joins_in_two(name, first)
-    }
-
-    prove every end in 0..=start_of(name, name.size) {
-      if can_end(fragment, name, end) { fits_in_runs(front, name) }
-    } by {
-      last_word_ends(fragment, name, end)
     }
 
     front_fits_too(front, name, count)
-    prove front[..count] == fragment[..count]
   }
 }
 
 proof fn words_start_runs(name: [Text]) {
-  claim every at in 0..name.size { name[at..].join("").starts_with(name[at]) } by {
-    joins_in_two(name[at..], 1)
-  }
+  claim every at in 0..name.size { name[at..].join("").starts_with(name[at]) }
 }
 
 proof fn each_word_is_a_run(fragment: [Text], name: [Text]) {
