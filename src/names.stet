@@ -143,8 +143,11 @@ fn ends_of(word: Str, name: Name, ends: [Size], earliest: Size) -> List<Size> {
     start += part.size
   }
 
-  found.sort()
-  found.dedup()
+  if found.size > 1 {
+    found.sort()
+    found.dedup()
+  }
+
   found
 }
 
