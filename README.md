@@ -101,7 +101,7 @@ which are listed below. A mark is one candidate at one rank. The effective ranki
   understood, there's no new ballot. The candidates found for a question are just those that its
   entry fits.
 - **White space.** Before a line is read, the white space at its ends is dropped, and none is left
-  inside it but ordinary spaces.
+  inside it but ordinary spaces. Nothing else in it is changed.
 - **What fits a name.** A fragment never fits if it has no letter, or has a comma, semicolon, slash or
   less-than sign that the name lacks. Otherwise it fits exactly when its words can be divided into
   runs that each start the name from one of its words onward, ignoring the breaks between words, and
@@ -130,7 +130,7 @@ which are listed below. A mark is one candidate at one rank. The effective ranki
   refused changes nothing. Once it's understood, a correction is refused only for a candidate or a
   rank that isn't there, or an open question. `remove` and `put` of a candidate leave everyone else's
   order and ties alone, and add no skipped rank. `put` at a skipped rank moves nobody else to a later
-  rank. They can still change who counts: after `1>>2>>3`, `remove 2` leaves two skipped ranks in a row,
+  rank. Both can still change who counts: after `1>>2>>3`, `remove 2` leaves two skipped ranks in a row,
   which may stop the count. If a correction is refused for a name that fits several candidates, the
   reply ends by saying to type it all again.
 - **The conversation.** An answer replaces just the entry that was asked about. `undo` cancels the

@@ -16,6 +16,8 @@ pub data Question { rank_index: Size, position: Size, typed: Text, doubt: Doubt 
 // Some control codes are white space to Unicode, so they would be trimmed off an entry or divide a
 // command's words. U+FFFD does neither, and is how any control code is quoted.
 fn stand_in_for(c: Char) -> Char {
+  claim c.is_space() or result == c
+
   match c {
     '\n'..='\r' | '\u{85}' => '\u{fffd}'
     _ if c.is_space() => ' '
