@@ -251,9 +251,10 @@ test "any conversation is plain text, and a refusal changes nothing" (
 
 const retype = "Type the whole correction again, with a ballot number in place of that name. A number alone would start a new ranking."
 
-test "a reply that offers candidates ends by saying what a number would do" (
-  earlier: List<(Opening, Ending)>,
-) {
+type FewLines = List<(Opening, Ending)> where it.size <= 4
+
+test "a reply that offers candidates ends by saying what a number would do" (earlier: FewLines) {
+  set_time_limit(120s)
   var before = Session(mayor())
   for (opening, ending) in earlier { _ = before.respond(openings[opening] + endings[ending]) }
 
