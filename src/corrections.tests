@@ -1,4 +1,4 @@
-import ./samples { mayor }
+import ./samples { OnRoster, mayor }
 
 fn read(line: Str) -> Correction {
   (verb, words) = split_verb(line) else panic("not a correction")
@@ -54,8 +54,6 @@ test "a fragment that fits two candidates isn't guessed in any position" {
   ) fails Question { doubt: :several([4, 5]), .. }
 }
 
-type OnRoster = Int where 1 <= it <= 5
-
 // The ways to name each candidate.
 fn spellings(candidate: Candidate) -> List<Text> {
   name = mayor().name(candidate)
@@ -63,8 +61,8 @@ fn spellings(candidate: Candidate) -> List<Text> {
 }
 
 test "every correction is understood, by number or by name" (
-  one: OnRoster,
-  other: OnRoster,
+  one: OnRoster<5>,
+  other: OnRoster<5>,
   rank: u16,
 ) {
   for first in spellings(one) {

@@ -1,4 +1,4 @@
-const lenient = Rules { ties: :allow, gaps: :ignore, repeats: :ignore }
+import ./samples { OnRoster, ballot_of, lenient }
 
 fn ranking(rules: Rules, ballot: Ballot) -> Ballot { count(rules, ballot).ranking }
 
@@ -120,9 +120,7 @@ test "every small ballot matches the model, under every set of rules" {
   }
 }
 
-type FewCandidates = Int where 1 <= it <= 6
-
-test "longer ballots match the model" (rules: Rules, rows: List<List<FewCandidates>>) {
-  ballot = rows.map(row => row.map(number => Candidate(number)))
+test "longer ballots match the model" (rules: Rules, rows: List<List<OnRoster<6>>>) {
+  ballot = ballot_of(rows)
   expect count(rules, ballot) == model_count(rules, ballot)
 }

@@ -1,3 +1,5 @@
+import ./samples { OnRoster, ballot_of }
+
 const messy: Ballot = [[1], [], [2, 3], [1], [4]]
 
 test "each correction" {
@@ -31,11 +33,10 @@ test "a candidate or a rank that isn't there is refused" {
   expect corrected([[1], [2]], :put(1, 3)) fails :no_such_rank(2)
 }
 
-type Few = Int where 1 <= it <= 4
+type Few = OnRoster<4>
 
-fn ballot_of(rows: [List<Few>]) -> Ballot {
-  rows.map(row => row.map(number => Candidate(number))) + [[1], [2]]
-}
+// Candidates 1 and 2 are added at the end, so that a correction can always name them.
+fn with_both_ranked(rows: [List<Few>]) -> Ballot { ballot_of(rows) + [[1], [2]] }
 
 // Everyone else, with their order and ties.
 fn others(ballot: Ballot, candidate: Candidate) -> Ballot {
@@ -45,13 +46,13 @@ fn others(ballot: Ballot, candidate: Candidate) -> Ballot {
 fn gaps(ballot: Ballot) -> Int { ballot.count(marks => marks.is_empty()) }
 
 test "remove leaves everyone else alone, and makes no gap" (rows: List<List<Few>>) {
-  before = ballot_of(rows)
+  before = with_both_ranked(rows)
   after = corrected(before, :remove(1))
   expect not counting.is_ranked(after, 1)
   expect others(after, 1) == others(before, 1) and gaps(after) == gaps(before)
 }
 
-// From the ticket: the rank is skipped, and no earlier one is emptied by the candidate's leaving.
+// `put` fills a rank that's skipped, unless the candidate's leaving empties an earlier one.
 fn model_fills(ballot: Ballot, candidate: Candidate, rank: Int) -> Bool {
   for index, marks in ballot {
     if index + 1 == rank { return marks.size == 0 }
@@ -64,7 +65,7 @@ fn model_fills(ballot: Ballot, candidate: Candidate, rank: Int) -> Bool {
 test "put gives the candidate just that rank, and leaves everyone else alone" (
   rows: List<List<Few>>,
 ) {
-  before = ballot_of(rows)
+  before = with_both_ranked(rows)
   for rank in 1..=others(before, 1).size + gaps(before) + 1 {
     after = corrected(before, :put(1, rank))
     expect after[rank - 1] == [1] and after.count(marks => marks.has(1)) == 1
@@ -86,7 +87,7 @@ fn ranks_of_others(ballot: Ballot, candidate: Candidate) -> List<Int> {
 }
 
 test "put at a skipped rank moves nobody else to a later rank" (rows: List<List<Few>>, moved: Few) {
-  before = ballot_of(rows)
+  before = with_both_ranked(rows)
   for index, marks in before {
     if not marks.is_empty() { continue }
 
@@ -142,7 +143,7 @@ test "every correction matches the model, at every rank" (
   one: Few,
   other: Few,
 ) {
-  before = rows.map(row => row.map(number => Candidate(number)))
+  before = ballot_of(rows)
   var corrections: List<Correction> = [
     :add([one]),
     :add([one, other]),
@@ -168,7 +169,7 @@ test "every correction matches the model, at every rank" (
 test "swap trades two candidates' ranks, and a second one trades them back" (
   rows: List<List<Few>>,
 ) {
-  before = ballot_of(rows)
+  before = with_both_ranked(rows)
   after = corrected(before, :swap(1, 2))
   expect after.map(marks => (marks.has(1), marks.has(2)))
     == before.map(marks => (marks.has(2), marks.has(1)))

@@ -1,6 +1,6 @@
 // These tests run the real main on a simulated machine.
 import server/scenarios { CommandResult, becomes_true, run_command, start_command }
-import ./samples
+import ./samples { who }
 
 const example: [u8] = embed "../examples/willow-creek.txt"
 const schools_example: [u8] = embed "../examples/willow-creek-schools.txt"
@@ -128,7 +128,6 @@ fn check_board(input: Str, heard: [Str], exit_code: u8 = 0) {
   })
 }
 
-const who = "Who do you mean? Type a ballot number or a name, 0 for nobody, or undo to cancel."
 const all_count = "Everything you ranked would count."
 const over = "Practice is over. No vote was cast."
 
@@ -307,7 +306,7 @@ test "with one contest, the words for moving are just names" with scenarios {
     Your first choice is Jo Backus, number 1.
     Normalized line: 1
     At rank 1, "review" does not start any candidate's name.
-    Who do you mean? Type a ballot number or a name, 0 for nobody, or undo to cancel.
+    {who}
     Practice is over. No vote was cast.
     Your last ranking was not understood, so there is no normalized line.
 
@@ -460,14 +459,14 @@ test "a name from another contest gets a hint, and an open question exits with 1
     Normalized line: 2
     At rank 1, "back" does not start any candidate's name.
     That fits a candidate in contest 3, Council District 3.
-    Who do you mean? Type a ballot number or a name, 0 for nobody, or undo to cancel.
+    {who}
     Undone.
     Everything you ranked would count.
     Your first choice is Ben Tran, number 2.
     Normalized line: 2
     At rank 3, "to" does not start any candidate's name.
     That fits a candidate in contest 2, School District 1.
-    Who do you mean? Type a ballot number or a name, 0 for nobody, or undo to cancel.
+    {who}
     Practice is over. No vote was cast.
     Contest 1 of 3 is Mayor.
     Your last ranking was not understood, so there is no normalized line.
@@ -607,15 +606,15 @@ test "moving and reviewing wait for an answer, and help tells of them" with scen
     That fits a candidate in contest 2, Mayor.
     At rank 2, "dan" does not start any candidate's name.
     That fits a candidate in contest 2, Mayor.
-    Who do you mean? Type a ballot number or a name, 0 for nobody, or undo to cancel.
+    {who}
     Nothing changed. There is a question to answer first.
     At rank 2, "dan" does not start any candidate's name.
     That fits a candidate in contest 2, Mayor.
-    Who do you mean? Type a ballot number or a name, 0 for nobody, or undo to cancel.
+    {who}
     Nothing changed. There is a question to answer first.
     At rank 2, "dan" does not start any candidate's name.
     That fits a candidate in contest 2, Mayor.
-    Who do you mean? Type a ballot number or a name, 0 for nobody, or undo to cancel.
+    {who}
     1 entry would count, and 1 would not.
     Your first choice is Sam Hill, number 3.
     At rank 2, Sam Hill, number 3, would not count, because it repeats a candidate who already counts at an earlier rank.
@@ -734,16 +733,16 @@ test "a digit that's too high is asked about, and the answer is one number" with
     Type names or ballot numbers, best first, with a greater-than sign between them.
     Type list for the candidates, help for more, or done to finish.
     At rank 2, "7" is not a ballot number. The highest is 5.
-    Who do you mean? Type a ballot number or a name, 0 for nobody, or undo to cancel.
+    {who}
     At rank 2, "45" is not a ballot number. The highest is 5.
-    Who do you mean? Type a ballot number or a name, 0 for nobody, or undo to cancel.
+    {who}
     Everything you ranked would count.
     Your first choice is Maria Okafor, number 1.
     Your second choice is Dana Kim, number 4.
     Your third choice is Ben Tran, number 2.
     Normalized line: 1>4>2
     At rank 1, "9" is not a ballot number. The highest is 5.
-    Who do you mean? Type a ballot number or a name, 0 for nobody, or undo to cancel.
+    {who}
     Practice is over. No vote was cast.
     Your last ranking was not understood, so there is no normalized line.
 
@@ -769,7 +768,7 @@ test "digits are one number in a correction, or beside a sign or a space" with s
     Your third choice is Maria Okafor, number 1.
     Normalized line: 3>2>1
     At rank 1, "31" is not a ballot number. The highest is 5.
-    Who do you mean? Type a ballot number or a name, 0 for nobody, or undo to cancel.
+    {who}
     Undone.
     Everything you ranked would count.
     Your first choice is Lee Novak, number 3.
@@ -777,7 +776,7 @@ test "digits are one number in a correction, or beside a sign or a space" with s
     Your third choice is Maria Okafor, number 1.
     Normalized line: 3>2>1
     At rank 1, "31 2" does not start any candidate's name. In a ranking, choices need a greater-than sign between them.
-    Who do you mean? Type a ballot number or a name, 0 for nobody, or undo to cancel.
+    {who}
     Undone.
     Everything you ranked would count.
     Your first choice is Lee Novak, number 3.
@@ -1008,7 +1007,7 @@ test "a name without its middle initial is asked about if it sounds like another
     Type names or ballot numbers, best first, with a greater-than sign between them.
     Type list for the candidates, help for more, or done to finish.
     At rank 1, "maryann cole" fits 2 candidates: Mary-Ann J. Cole, number 1, and Maryann Coleman, number 2.
-    Who do you mean? Type a ballot number or a name, 0 for nobody, or undo to cancel.
+    {who}
     Everything you ranked would count.
     Your first choice is Mary-Ann J. Cole, number 1.
     Your second choice is Ana M. De La Cruz, number 3.
@@ -1029,11 +1028,11 @@ test "a fragment needs a break where it leaves a word out, and keeps the name's 
     Type names or ballot numbers, best first, with a greater-than sign between them.
     Type list for the candidates, help for more, or done to finish.
     At rank 1, "anadelacruz" does not start any candidate's name.
-    Who do you mean? Type a ballot number or a name, 0 for nobody, or undo to cancel.
+    {who}
     At rank 1, "delacruz ana" does not start any candidate's name. In a ranking, choices need a greater-than sign between them.
-    Who do you mean? Type a ballot number or a name, 0 for nobody, or undo to cancel.
+    {who}
     At rank 1, "maryann ann" does not start any candidate's name. In a ranking, choices need a greater-than sign between them.
-    Who do you mean? Type a ballot number or a name, 0 for nobody, or undo to cancel.
+    {who}
     Everything you ranked would count.
     Your first choice is Ana M. De La Cruz, number 3.
     Normalized line: 3
@@ -1060,7 +1059,7 @@ test "a control code that Unicode calls white space is ignored only at the ends 
     Type list for the candidates, next for the next contest, help for more, or done to finish.
     Contest 1 of 2 is Mayor of Willow Creek.
     At rank 1, "ma\u{fffd}ria" does not start any candidate's name.
-    Who do you mean? Type a ballot number or a name, 0 for nobody, or undo to cancel.
+    {who}
     Everything you ranked would count.
     Your first choice is Maria Okafor, number 1.
     Normalized line: 1
@@ -1071,7 +1070,7 @@ test "a control code that Unicode calls white space is ignored only at the ends 
     Contest 1 of 2 is Mayor of Willow Creek.
     Contest 2 of 2 is School Board.
     At rank 1, "2\u{fffd}" does not start any candidate's name.
-    Who do you mean? Type a ballot number or a name, 0 for nobody, or undo to cancel.
+    {who}
     Everything you ranked would count.
     Your first choice is Ben Tran, number 2.
     Your second choice is Lee Novak, number 3.
@@ -1093,11 +1092,11 @@ test "a tab or another kind of space is heard as an ordinary one" with scenarios
     Type names or ballot numbers, best first, with a greater-than sign between them.
     Type list for the candidates, help for more, or done to finish.
     At rank 1, "mar ben" does not start any candidate's name. In a ranking, choices need a greater-than sign between them.
-    Who do you mean? Type a ballot number or a name, 0 for nobody, or undo to cancel.
+    {who}
     At rank 1, "3 1 2" does not start any candidate's name. In a ranking, choices need a greater-than sign between them.
-    Who do you mean? Type a ballot number or a name, 0 for nobody, or undo to cancel.
+    {who}
     At rank 1, "mar ben" does not start any candidate's name. In a ranking, choices need a greater-than sign between them.
-    Who do you mean? Type a ballot number or a name, 0 for nobody, or undo to cancel.
+    {who}
     Everything you ranked would count.
     Your first choice is Maria Okafor, number 1.
     Normalized line: 1

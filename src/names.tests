@@ -132,7 +132,7 @@ test "a fragment fits just when it does in runs, as any does that fits word by w
   if model_fits_by_words(typed, full) or model_fits_joined(typed, full) { expect does_fit }
 }
 
-// From the ticket. Tries every first run, at every word of the name.
+// A plain model of the rule in NOTES.md. It tries every first run, at every word of the name.
 fn model_fits_in_runs(fragment: [Text], name: [Text]) -> Bool {
   if fragment.is_empty() { return true }
   for cut in 1..=fragment.size {

@@ -1,5 +1,5 @@
 import ./counting { Rules }
-import ./samples
+import ./samples { OnRoster, ballot_of }
 
 fn roster() -> List<Name> {
   ["Maria Okafor", "Ben Tran", "Lee Novak", "Dana Kim", "Daniel Ruiz", "Agent 7"].map(
@@ -148,10 +148,8 @@ test "the normalized line has ballot numbers" {
   expect normalized_line([]) == "0"
 }
 
-type OnRoster = Int where 1 <= it <= 6
-
-test "the normalized line reads back the same" (rules: Rules, rows: List<List<OnRoster>>) {
-  ballot = rows.map(row => row.map(number => Candidate(number)))
+test "the normalized line reads back the same" (rules: Rules, rows: List<List<OnRoster<6>>>) {
+  ballot = ballot_of(rows)
   ranking = counting.count(rules, ballot).ranking
   again = counting.count(rules, read(normalized_line(ranking)))
   expect again.ranking == ranking

@@ -1,5 +1,5 @@
 import ./counting { Rules }
-import ./samples { are_speakable }
+import ./samples { are_speakable, who }
 
 fn ballot() -> Practice {
   files = [samples.mayor_file, samples.council_file, samples.schools_file]
@@ -92,11 +92,7 @@ const in_mayor = "That fits a candidate in contest 1, Mayor."
 const in_council = "That fits a candidate in contest 2, Council District 3."
 
 test "a question names each contest where its entry fits anyone, each time that it's asked" {
-  question: List<Text> = [
-    "At rank 2, \"h\" does not start any candidate's name.",
-    in_council,
-    "Who do you mean? Type a ballot number or a name, 0 for nobody, or undo to cancel.",
-  ]
+  question: List<Text> = ["At rank 2, \"h\" does not start any candidate's name.", in_council, who]
   expect reply(["1>h"]) == question
   expect reply(["1>dan", "h"]) == question
   expect reply(["1>h", each("read", "next", "add 2")]).last_items(3) == question
@@ -166,7 +162,8 @@ table Line   | typed: Str {
 type Position = Int where 0 <= it <= 4
 type Step = within(Line) | next | back | go(Position) | review
 
-// A plain model of the ballot, written from the ticket. Each contest is practiced alone.
+// A plain model of the ballot, written from README.md and NOTES.md. Each contest is practiced
+// alone.
 data Model { titles: List<Text>, alone: List<Session>, at: Int = 0 }
 
 fn Model.heading(self, at: Int) -> Text { "Contest {at + 1} of 3 is {@titles[at]}." }

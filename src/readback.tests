@@ -1,6 +1,6 @@
 import ./counting { Rules }
 import ./names { Name }
-import ./samples { lenient, mayor }
+import ./samples { OnRoster, ballot_of, lenient, mayor }
 
 test "reads each choice, and then the normalized line" {
   expect read_back(mayor(), [[1], [2], [4, 3]]) == [
@@ -103,13 +103,11 @@ fn counts_at(contest: Contest, marks: [Candidate], candidate: Candidate) -> Bool
   marks.has(candidate) and (contest.rules.ties != :ignore or marks.all(mark => mark == candidate))
 }
 
-type OnRoster = Int where 1 <= it <= 12
-
 test "the spoken choices are those of the normalized line" (
   rules: Rules,
-  rows: List<List<OnRoster>>,
+  rows: List<List<OnRoster<12>>>,
 ) {
-  check_choices(months(rules), rows.map(row => row.map(number => Candidate(number))))
+  check_choices(months(rules), ballot_of(rows))
 }
 
 test "a long ranking is spoken in full, wherever it has a gap" {

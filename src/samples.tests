@@ -1,7 +1,7 @@
 // Samples and checks that several modules' tests share.
 import unicode
 import ./contest { Contest }
-import ./counting { Rules }
+import ./counting { Ballot, Candidate, Rules }
 import ./names { Name }
 
 pub const lenient = Rules { ties: :allow, gaps: :ignore, repeats: :ignore }
@@ -69,6 +69,16 @@ pub const schools_file = """
   candidate: Omar Ruiz
   candidate: Eve Park
   """
+
+// A ballot number that a test draws, in a contest with `size` candidates.
+pub type OnRoster<size> = Int where 1 <= it <= size
+
+pub fn ballot_of<size>(rows: [List<OnRoster<size>>]) -> Ballot {
+  rows.map(row => row.map(number => Candidate(number)))
+}
+
+// The last sentence of every question.
+pub const who = "Who do you mean? Type a ballot number or a name, 0 for nobody, or undo to cancel."
 
 // Every character that Unicode defines, less the rare ideographs, which are all alike here.
 pub fn all_chars() -> List<Char> {

@@ -1,5 +1,5 @@
 import ./counting { Candidate, GapRule, RankLimit, RepeatRule, Rules, TieRule }
-import ./samples { are_speakable, is_speakable, mayor }
+import ./samples { are_speakable, is_speakable, mayor, who }
 
 // Types each line, and returns the reply to the last one.
 fn reply(lines: [Str]) -> List<Text> {
@@ -9,8 +9,6 @@ fn reply(lines: [Str]) -> List<Text> {
 }
 
 fn last_sentence(lines: [Str]) -> Text { reply(lines).last() else panic("there was no reply") }
-
-const who = "Who do you mean? Type a ballot number or a name, 0 for nobody, or undo to cancel."
 
 test "an unclear entry gets a question and no readback" {
   expect reply(["mar>dan"])
