@@ -5,7 +5,7 @@ import ./samples { who }
 const example: [u8] = embed "../examples/willow-creek.txt"
 const schools_example: [u8] = embed "../examples/willow-creek-schools.txt"
 
-const strict_file = """
+const auditor_file = """
   contest: Auditor
   ties: allow
   skipped ranks: stop
@@ -32,16 +32,19 @@ fn with_tool(scene: fn()) {
     main,
     autostart: false,
     files: [
-      ("mayor", example.utf8_lossy()),
-      ("schools", schools_example.utf8_lossy()),
-      ("board", samples.board_file),
-      ("bad", "ties: maybe\nBob"),
+      ("willow-creek.txt", example.utf8_lossy()),
+      ("willow-creek-schools.txt", schools_example.utf8_lossy()),
+      ("board.txt", samples.board_file),
+      ("no-colon.txt", "ties: maybe\nBob"),
       ("mayor.txt", samples.mayor_file),
       ("council.txt", samples.council_file),
       ("schools.txt", samples.schools_file),
-      ("strict.txt", strict_file),
+      ("auditor.txt", auditor_file),
       ("clerk.txt", clerk_file),
-      ("auditor.txt", "contest: Auditor\nties: stop\nskipped ranks: stop\ncandidate: Pat Cole\n"),
+      (
+        "no-repeats.txt",
+        "contest: Sheriff\nties: stop\nskipped ranks: stop\ncandidate: Pat Cole\n",
+      ),
     ],
     scene,
   )
@@ -63,14 +66,14 @@ test "reads back the spec's example" with scenarios {
 
     """
   with_tool(() => {
-    expect run_command("mayor", input: "mar>2>lee=kim" + each("", "\n", "\r\n\n"))
+    expect run_command("willow-creek.txt", input: "mar>2>lee=kim" + each("", "\n", "\r\n\n"))
       == CommandResult { stdout }
   })
 }
 
 test "answers each line before the next is typed" with scenarios {
   with_tool(() => {
-    process = start_command("mayor")
+    process = start_command("willow-creek.txt")
     process.type_text("ben>zoe\n")
     expect becomes_true(1s, () => process.stdout().ends_with("Normalized line: 2>6\n"))
     match each("done", "quit", "") {
@@ -85,7 +88,7 @@ test "answers each line before the next is typed" with scenarios {
 
 test "ending on an unclear ranking exits with 1, and doesn't give an earlier line" with scenarios {
   with_tool(() => {
-    run = run_command("mayor", input: "1>2\ndan>2\n")
+    run = run_command("willow-creek.txt", input: "1>2\ndan>2\n")
     expect run.exit_code == 1
     expect run.stdout.contains(
       "At rank 1, \"dan\" fits 2 candidates: Dana Kim, number 4, and Daniel Ruiz, number 5.\n"
@@ -99,7 +102,7 @@ test "a missing or wrong contest file exits with 2" with scenarios {
     expect run_command("").exit_code == 2
     expect run_command("x")
       == CommandResult { exit_code: 2, stderr: "readback: \"x\": no such file or folder\n" }
-    run = run_command("bad")
+    run = run_command("no-colon.txt")
     expect run.exit_code == 2 and run.stdout == ""
     expect run.stderr.starts_with("readback: in the contest file, line 2 must have a setting")
   })
@@ -107,7 +110,7 @@ test "a missing or wrong contest file exits with 2" with scenarios {
 
 test "a reply that can't be written exits with 3" with scenarios {
   with_tool(() => {
-    process = start_command("mayor")
+    process = start_command("willow-creek.txt")
     process.close_output()
     process.type_text("1\n")
     expect process.wait_for_exit(1s) == 3
@@ -124,7 +127,7 @@ fn check_board(input: Str, heard: [Str], exit_code: u8 = 0) {
 
     """
   with_tool(() => {
-    expect run_command("board", input: input) == CommandResult { exit_code, stdout }
+    expect run_command("board.txt", input: input) == CommandResult { exit_code, stdout }
   })
 }
 
@@ -266,11 +269,11 @@ fn check_ballot(files: Str, input: Str, stdout: Str, exit_code: u8 = 0) {
 }
 
 test "the first wrong file of several is named, with no greeting" with scenarios {
-  wrong = "readback: in the contest file auditor.txt, there is no line for repeats, which must be ignore or stop\n"
+  wrong = "readback: in the contest file no-repeats.txt, there is no line for repeats, which must be ignore or stop\n"
   (files, stderr) = each(
-    ("mayor.txt auditor.txt", wrong),
-    ("auditor.txt x bad", wrong),
-    ("mayor.txt x auditor.txt", "readback: \"x\": no such file or folder\n"),
+    ("mayor.txt no-repeats.txt", wrong),
+    ("no-repeats.txt x no-colon.txt", wrong),
+    ("mayor.txt x no-repeats.txt", "readback: \"x\": no such file or folder\n"),
   )
   with_tool(() => {
     expect run_command(files, input: "1>2\n") == CommandResult { exit_code: 2, stderr }
@@ -842,7 +845,7 @@ test "digits rank the current contest, and are one number after contest" with sc
     Normalized line: 2
 
     """
-  check_ballot("schools.txt strict.txt", input, stdout)
+  check_ballot("schools.txt auditor.txt", input, stdout)
 }
 
 test "help tells of the number pad" with scenarios {
@@ -901,7 +904,7 @@ test "a correction with an unclear name says what to type, since it asks no ques
     Normalized line: 1>2>4
 
     """
-  check_ballot("mayor", input, stdout)
+  check_ballot("willow-creek.txt", input, stdout)
 }
 
 test "put fills a skipped rank, and pushes nothing down" with scenarios {
@@ -949,7 +952,7 @@ test "put fills a skipped rank, and pushes nothing down" with scenarios {
     Normalized line: 1>2>5>3>4
 
     """
-  check_ballot("mayor", input, stdout)
+  check_ballot("willow-creek.txt", input, stdout)
 }
 
 test "put fills a skipped rank after leaving a tie, but not after closing up an earlier rank"
@@ -1082,7 +1085,7 @@ test "a control code that Unicode calls white space is ignored only at the ends 
     You have no ranking for this contest.
 
     """
-  check_ballot("mayor schools", input, stdout)
+  check_ballot("willow-creek.txt willow-creek-schools.txt", input, stdout)
 }
 
 test "a tab or another kind of space is heard as an ordinary one" with scenarios {
@@ -1108,5 +1111,5 @@ test "a tab or another kind of space is heard as an ordinary one" with scenarios
     Normalized line: 1>2
 
     """
-  check_ballot("mayor", input, stdout)
+  check_ballot("willow-creek.txt", input, stdout)
 }

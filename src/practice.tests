@@ -3,7 +3,7 @@ import ./samples { are_speakable, who }
 
 fn ballot() -> Practice {
   files = [samples.mayor_file, samples.council_file, samples.schools_file]
-  Practice(files.map(file => contest.parse(file) catch _ { panic("a sample is wrong") }))
+  Practice(files.map(file => samples.parsed(file)))
 }
 
 // Types each line, and returns the reply to the last one.
@@ -258,7 +258,7 @@ test "any title and typed line are spoken as plain text" (title: Text, typed: Te
   // A title that can't be spoken is refused with its file.
   file = samples.council_file.replace("Council District 3", title)
   other = contest.parse(file) catch _ { contest.parse(samples.council_file) }
-  var practice = Practice([samples.mayor(), other])
+  var practice = Practice([samples.mayor_under(samples.lenient), other])
   expect are_speakable(practice.greeting())
 
   lines: List<Text> = [

@@ -1,9 +1,9 @@
 import ./counting { Rules }
 import ./names { Name }
-import ./samples { OnRoster, ballot_of, lenient, mayor }
+import ./samples { OnRoster, ballot_of, lenient, mayor_under }
 
 test "reads each choice, and then the normalized line" {
-  expect read_back(mayor(), [[1], [2], [4, 3]]) == [
+  expect read_back(mayor_under(lenient), [[1], [2], [4, 3]]) == [
     "Everything you ranked would count.",
     "Your first choice is Maria Okafor, number 1.",
     "Your second choice is Ben Tran, number 2.",
@@ -13,7 +13,7 @@ test "reads each choice, and then the normalized line" {
 }
 
 test "says what moved up past a gap and a repeat" {
-  expect read_back(mayor(), [[1], [], [1], [2]]) == [
+  expect read_back(mayor_under(lenient), [[1], [], [1], [2]]) == [
     "2 entries would count, and 1 would not.",
     "Your first choice is Maria Okafor, number 1.",
     "Your second choice is Ben Tran, number 2, moved up from rank 4.",
@@ -25,7 +25,7 @@ test "says what moved up past a gap and a repeat" {
 
 test "names everyone who is lost after a stop" {
   because = "would not count, because rank 1 is a tie, and this contest stops counting at a tie."
-  expect read_back(mayor(Rules { ..lenient, ties: :stop }), [[1, 2], [3]]) == [
+  expect read_back(mayor_under(Rules { ..lenient, ties: :stop }), [[1, 2], [3]]) == [
     "Nothing would count, so this contest would be blank.",
     "At rank 1, Maria Okafor, number 1, {because}",
     "At rank 1, Ben Tran, number 2, {because}",
@@ -35,7 +35,7 @@ test "names everyone who is lost after a stop" {
 }
 
 fn last_reason(rules: Rules, ballot: Ballot) -> Text {
-  sentences = read_back(mayor(rules), ballot)
+  sentences = read_back(mayor_under(rules), ballot)
   sentences[sentences.size - 2].cut_text("because ").1 else panic("no reason was given")
 }
 

@@ -6,12 +6,6 @@ import ./names { Name }
 
 pub const lenient = Rules { ties: :allow, gaps: :ignore, repeats: :ignore }
 
-// "dan" fits both 4 and 5.
-pub fn mayor(rules: Rules = lenient) -> Contest {
-  people = ["Maria Okafor", "Ben Tran", "Lee Novak", "Dana Kim", "Daniel Ruiz"]
-  Contest { title: "Mayor", rules, candidates: people.map(name => Name(name)) }
-}
-
 // A contest with any number of candidates.
 pub fn crowd(size: Size, rules: Rules = lenient) -> Contest {
   Contest { title: "Council", rules, candidates: List.filled(size, Name("Ann")) }
@@ -34,7 +28,8 @@ pub const board_file = """
   candidate: Sam Hill, Jr.
   """
 
-// The three contests of a ballot. Each has a Ruiz, and only the last has different rules.
+// The three contests of a ballot. Each has a Ruiz, and only the last has different rules. In the
+// first, "dan" fits both 4 and 5.
 pub const mayor_file = """
   contest: Mayor
   ties: stop
@@ -69,6 +64,14 @@ pub const schools_file = """
   candidate: Omar Ruiz
   candidate: Eve Park
   """
+
+pub fn parsed(file: Str) -> Contest {
+  contest.parse(file) catch _ { panic("a sample is wrong") }
+}
+
+pub fn mayor() -> Contest { parsed(mayor_file) }
+
+pub fn mayor_under(rules: Rules) -> Contest { Contest { ..mayor(), rules } }
 
 // A ballot number that a test draws, in a contest with `size` candidates.
 pub type OnRoster<size> = Int where 1 <= it <= size

@@ -1,9 +1,9 @@
 import ./counting { Candidate, GapRule, RankLimit, RepeatRule, Rules, TieRule }
-import ./samples { are_speakable, is_speakable, mayor, who }
+import ./samples { are_speakable, is_speakable, lenient, mayor_under, who }
 
 // Types each line, and returns the reply to the last one.
 fn reply(lines: [Str]) -> List<Text> {
-  var session = Session(mayor()), sentences = List<Text>()
+  var session = Session(mayor_under(lenient)), sentences = List<Text>()
   for line in lines { sentences = session.respond(line) }
   sentences
 }
@@ -99,7 +99,8 @@ test "a line of digits may have spaces at its ends, and be too long for a number
 }
 
 test "each digit that's too high is asked about, even where it wouldn't count" {
-  var session = Session(mayor(Rules { ties: :stop, gaps: :stop, repeats: :stop, rank_limit: 2 }))
+  var session =
+    Session(mayor_under(Rules { ties: :stop, gaps: :stop, repeats: :stop, rank_limit: 2 }))
   expect session.respond("10669")[0].starts_with("At rank 3, \"6\" is not a ballot number.")
   expect session.respond("2")[0].starts_with("At rank 4, \"6\" is not a ballot number.")
   expect session.respond("0")[0].starts_with("At rank 5, \"9\" is not a ballot number.")
@@ -228,7 +229,7 @@ test "any conversation is plain text, and a refusal changes nothing" (
   rules: Rules,
   lines: List<(Opening, Ending)>,
 ) {
-  var session = Session(mayor(rules))
+  var session = Session(mayor_under(rules))
   for (opening, ending) in lines {
     before = (copy session.history, copy session.pending)
     sentences = session.respond(openings[opening] + endings[ending])
@@ -239,7 +240,7 @@ test "any conversation is plain text, and a refusal changes nothing" (
 
     // The normalized line is a fixed point, in a new session too.
     if sentences.last() is some(last) and last.strip_prefix("Normalized line: ") is some(line) {
-      var fresh = Session(mayor(rules))
+      var fresh = Session(mayor_under(rules))
       again = fresh.respond(line)
       expect again[again.size - 1] == last
         and not again.any(sentence => sentence.contains("would not"))
@@ -253,7 +254,7 @@ type FewLines = List<(Opening, Ending)> where it.size <= 4
 
 test "a reply that offers candidates ends by saying what a number would do" (earlier: FewLines) {
   set_time_limit(120s)
-  var before = Session(mayor())
+  var before = Session(mayor_under(lenient))
   for (opening, ending) in earlier { _ = before.respond(openings[opening] + endings[ending]) }
 
   for opening in openings {
@@ -331,7 +332,7 @@ test "the guide is plain text under every set of rules" {
     rank_limit: RankLimit.of(each(0, 1, 5)),
   }
 
-  var session = Session(mayor(rules))
+  var session = Session(mayor_under(rules))
   for request in Request.all { expect are_speakable(session.respond(request.name)) }
 }
 
@@ -349,7 +350,7 @@ test "an arrow key isn't taken for the start of a name" {
 }
 
 test "a line that isn't UTF-8 is refused" {
-  var session = Session(mayor())
+  var session = Session(mayor_under(lenient))
   expect session.respond(['m', 0xfc]) == ["That line is not UTF-8 text. Nothing changed."]
 }
 
@@ -444,7 +445,7 @@ fn Model.take_step(edit self, step: Step) {
 }
 
 test "answers, corrections and undo leave what the model does" (rules: Rules, steps: List<Step>) {
-  contest = mayor(rules)
+  contest = mayor_under(rules)
   var session = Session(contest), model = Model {}
   for step in steps {
     said = session.respond(typed_for(step))
