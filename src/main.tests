@@ -27,34 +27,59 @@ const clerk_file = """
   candidate: John A. McDonald
   """
 
-fn with_tool(scene: fn()) {
-  scenarios.run(
-    main,
-    autostart: false,
-    files: [
-      ("willow-creek.txt", example.utf8_lossy()),
-      ("willow-creek-schools.txt", schools_example.utf8_lossy()),
-      ("board.txt", samples.board_file),
-      ("no-colon.txt", "ties: maybe\nBob"),
-      ("mayor.txt", samples.mayor_file),
-      ("council.txt", samples.council_file),
-      ("schools.txt", samples.schools_file),
-      ("auditor.txt", auditor_file),
-      ("clerk.txt", clerk_file),
-      (
-        "no-repeats.txt",
-        "contest: Sheriff\nties: stop\nskipped ranks: stop\ncandidate: Pat Cole\n",
-      ),
-    ],
-    scene,
-  )
+fn disk() -> List<(Str, [u8])> {
+  [
+    ("willow-creek.txt", example),
+    ("willow-creek-schools.txt", schools_example),
+    ("auditor.txt", auditor_file),
+    ("board.txt", samples.board_file),
+    ("clerk.txt", clerk_file),
+    ("council.txt", samples.council_file),
+    ("mayor.txt", samples.mayor_file),
+    ("schools.txt", samples.schools_file),
+    ("no-colon.txt", "ties: maybe\nBob"),
+    ("no-repeats.txt", "contest: Sheriff\nties: stop\nskipped ranks: stop\ncandidate: Pat Cole\n"),
+  ]
+}
+
+fn with_tool(scene: fn()) { scenarios.run(main, autostart: false, files: disk(), scene) }
+
+fn title_in(file: Str) -> Text {
+  (_, contents) = disk().first_where(((name, _)) => name == file) else panic("no such sample")
+  contents.utf8_lossy().lines().filter_map(line => line.strip_prefix("contest: "))[0]
+}
+
+// What's said first when the program is started with these files.
+fn greeting_for(files: [Str]) -> Text {
+  title = title_in(files[0])
+  if files.size == 1 {
+    """
+      This is a practice ballot for {title}.
+      Type names or ballot numbers, best first, with a greater-than sign between them.
+      Type list for the candidates, help for more, or done to finish.
+      """
+  } else {
+    """
+      This is a practice ballot with {files.size} contests.
+      Type names or ballot numbers, best first, with a greater-than sign between them.
+      Type list for the candidates, next for the next contest, help for more, or done to finish.
+      Contest 1 of {files.size} is {title}.
+      """
+  }
+}
+
+// Starts the program with `files` and types `input`. It has to print its greeting, then the lines
+// of `heard`, and nothing else.
+fn check_practice(files: Str, input: Str, heard: Str, exit_code: u8 = 0) {
+  stdout = "{greeting_for(files.words().list())}\n{heard}\n"
+  with_tool(() => {
+    expect run_command(files, input: input) == CommandResult { exit_code, stdout }
+  })
 }
 
 test "reads back the spec's example" with scenarios {
-  stdout = """
-    This is a practice ballot for Mayor of Willow Creek.
-    Type names or ballot numbers, best first, with a greater-than sign between them.
-    Type list for the candidates, help for more, or done to finish.
+  input = "mar>2>lee=kim" + each("", "\n", "\r\n\n")
+  heard = """
     2 entries would count, and 2 would not.
     Your first choice is Maria Okafor, number 1.
     Your second choice is Ben Tran, number 2.
@@ -63,12 +88,8 @@ test "reads back the spec's example" with scenarios {
     Normalized line: 1>2
     Practice is over. No vote was cast.
     Normalized line: 1>2
-
     """
-  with_tool(() => {
-    expect run_command("willow-creek.txt", input: "mar>2>lee=kim" + each("", "\n", "\r\n\n"))
-      == CommandResult { stdout }
-  })
+  check_practice("willow-creek.txt", input, heard)
 }
 
 test "answers each line before the next is typed" with scenarios {
@@ -117,155 +138,140 @@ test "a reply that can't be written exits with 3" with scenarios {
   })
 }
 
-// Types `input` in the board's contest, and expects just these lines after the greeting.
-fn check_board(input: Str, heard: [Str], exit_code: u8 = 0) {
-  stdout = """
-    This is a practice ballot for Library Board.
-    Type names or ballot numbers, best first, with a greater-than sign between them.
-    Type list for the candidates, help for more, or done to finish.
-    {heard.join("\n")}
-
-    """
-  with_tool(() => {
-    expect run_command("board.txt", input: input) == CommandResult { exit_code, stdout }
-  })
-}
-
-const all_count = "Everything you ranked would count."
-const over = "Practice is over. No vote was cast."
-
 test "a name typed without its hyphen is asked about if it sounds like another" with scenarios {
-  heard = [
-    "At rank 1, \"maryann\" fits 2 candidates: Mary-Ann Cole, number 1, and Maryanne Fox, number 2.",
-    who,
-    all_count,
-    "Your first choice is Mary-Ann Cole, number 1.",
-    "Normalized line: 1",
-    over,
-    "Normalized line: 1",
-  ]
-  check_board("maryann\n1\n", heard)
+  input = "maryann\n1\n"
+  heard = """
+    At rank 1, "maryann" fits 2 candidates: Mary-Ann Cole, number 1, and Maryanne Fox, number 2.
+    {who}
+    Everything you ranked would count.
+    Your first choice is Mary-Ann Cole, number 1.
+    Normalized line: 1
+    Practice is over. No vote was cast.
+    Normalized line: 1
+    """
+  check_practice("board.txt", input, heard)
 }
 
 test "a name typed with an extra space is asked about if it sounds like another" with scenarios {
-  heard = [
-    "At rank 1, \"mary ann\" fits 2 candidates: Mary-Ann Cole, number 1, and Maryanne Fox, number 2.",
-    who,
-    all_count,
-    "Your first choice is Maryanne Fox, number 2.",
-    "Your second choice is Brie Adams, number 4.",
-    "Normalized line: 2>4",
-    over,
-    "Normalized line: 2>4",
-  ]
-  check_board("mary ann>brie\nfox\n", heard)
+  input = "mary ann>brie\nfox\n"
+  heard = """
+    At rank 1, "mary ann" fits 2 candidates: Mary-Ann Cole, number 1, and Maryanne Fox, number 2.
+    {who}
+    Everything you ranked would count.
+    Your first choice is Maryanne Fox, number 2.
+    Your second choice is Brie Adams, number 4.
+    Normalized line: 2>4
+    Practice is over. No vote was cast.
+    Normalized line: 2>4
+    """
+  check_practice("board.txt", input, heard)
 }
 
 test "spaces don't hide a name, and an apostrophe starts no word" with scenarios {
-  heard = [
-    all_count,
-    "Your first choice is Zoë O'Brien, number 3.",
-    "Your second choice is Ana De La Cruz, number 8.",
-    "Your third choice is Brie Adams, number 4.",
-    "Your fourth choice is Mary-Ann Cole, number 1.",
-    "Normalized line: 3>8>4>1",
-    over,
-    "Normalized line: 3>8>4>1",
-  ]
-  check_board("o brien>delacruz>b>maryanncole\n", heard)
+  input = "o brien>delacruz>b>maryanncole\n"
+  heard = """
+    Everything you ranked would count.
+    Your first choice is Zoë O'Brien, number 3.
+    Your second choice is Ana De La Cruz, number 8.
+    Your third choice is Brie Adams, number 4.
+    Your fourth choice is Mary-Ann Cole, number 1.
+    Normalized line: 3>8>4>1
+    Practice is over. No vote was cast.
+    Normalized line: 3>8>4>1
+    """
+  check_practice("board.txt", input, heard)
 }
 
 test "a correction finds a name without its spaces, and refuses one that sounds like two"
     with scenarios {
-  heard = [
-    "At rank 2, \"kim\" fits 2 candidates: Lee Kim, number 5, and Dana Kim, number 7.",
-    who,
-    all_count,
-    "Your first choice is Brie Adams, number 4.",
-    "Your second choice is Dana Kim, number 7.",
-    "Normalized line: 4>7",
-    all_count,
-    "Your first choice is Brie Adams, number 4.",
-    "Your second choice is Dana Kim, number 7.",
-    "Your third choice is Ana De La Cruz, number 8.",
-    "Normalized line: 4>7>8",
-    "Nothing changed.",
-    "\"maryann\" fits 2 candidates: Mary-Ann Cole, number 1, and Maryanne Fox, number 2.",
-    "Type the whole correction again, with a ballot number in place of that name. A number alone would start a new ranking.",
-    over,
-    "Normalized line: 4>7>8",
-  ]
-  check_board("4>kim\n7\nadd delacruz\nadd maryann\n", heard)
+  input = "4>kim\n7\nadd delacruz\nadd maryann\n"
+  heard = """
+    At rank 2, "kim" fits 2 candidates: Lee Kim, number 5, and Dana Kim, number 7.
+    {who}
+    Everything you ranked would count.
+    Your first choice is Brie Adams, number 4.
+    Your second choice is Dana Kim, number 7.
+    Normalized line: 4>7
+    Everything you ranked would count.
+    Your first choice is Brie Adams, number 4.
+    Your second choice is Dana Kim, number 7.
+    Your third choice is Ana De La Cruz, number 8.
+    Normalized line: 4>7>8
+    Nothing changed.
+    "maryann" fits 2 candidates: Mary-Ann Cole, number 1, and Maryanne Fox, number 2.
+    Type the whole correction again, with a ballot number in place of that name. A number alone would start a new ranking.
+    Practice is over. No vote was cast.
+    Normalized line: 4>7>8
+    """
+  check_practice("board.txt", input, heard)
 }
 
 test "two choices with a comma between them aren't taken for one" with scenarios {
-  heard = [
-    "At rank 1, \"lee,kim\" does not start any candidate's name. In a ranking, choices need a greater-than sign between them.",
-    who,
-    over,
-    "Your last ranking was not understood, so there is no normalized line.",
-  ]
-  check_board("lee,kim\n", heard, exit_code: 1)
+  input = "lee,kim\n"
+  heard = """
+    At rank 1, "lee,kim" does not start any candidate's name. In a ranking, choices need a greater-than sign between them.
+    {who}
+    Practice is over. No vote was cast.
+    Your last ranking was not understood, so there is no normalized line.
+    """
+  check_practice("board.txt", input, heard, exit_code: 1)
 }
 
 test "a wrong separator is asked about in an answer too, unless the name has it" with scenarios {
-  heard = [
-    "At rank 2, \"lee<kim\" does not start any candidate's name. In a ranking, choices need a greater-than sign between them.",
-    who,
-    "At rank 2, \"lee;kim\" does not start any candidate's name. In a ranking, choices need a greater-than sign between them.",
-    who,
-    "At rank 2, \"lee/kim\" does not start any candidate's name. In a ranking, choices need a greater-than sign between them.",
-    who,
-    all_count,
-    "Your first choice is Sam Hill, Jr., number 9.",
-    "Your second choice is Lee Kim, number 5.",
-    "Normalized line: 9>5",
-    over,
-    "Normalized line: 9>5",
-  ]
-  check_board("hill, jr>lee<kim\nlee;kim\nlee/kim\nlee kim\n", heard)
+  input = "hill, jr>lee<kim\nlee;kim\nlee/kim\nlee kim\n"
+  heard = """
+    At rank 2, "lee<kim" does not start any candidate's name. In a ranking, choices need a greater-than sign between them.
+    {who}
+    At rank 2, "lee;kim" does not start any candidate's name. In a ranking, choices need a greater-than sign between them.
+    {who}
+    At rank 2, "lee/kim" does not start any candidate's name. In a ranking, choices need a greater-than sign between them.
+    {who}
+    Everything you ranked would count.
+    Your first choice is Sam Hill, Jr., number 9.
+    Your second choice is Lee Kim, number 5.
+    Normalized line: 9>5
+    Practice is over. No vote was cast.
+    Normalized line: 9>5
+    """
+  check_practice("board.txt", input, heard)
 }
 
 test "a tie typed at a question is announced as a new ranking" with scenarios {
-  heard = [
-    "At rank 2, \"kim\" fits 2 candidates: Lee Kim, number 5, and Dana Kim, number 7.",
-    who,
-    "A tie cannot answer a question, so this is a new ranking.",
-    all_count,
-    "Your first choice is a tie between Lee Kim, number 5, and Dana Kim, number 7.",
-    "Normalized line: 5=7",
-    over,
-    "Normalized line: 5=7",
-  ]
-  check_board("fox>kim>brie\n5=7\n", heard)
+  input = "fox>kim>brie\n5=7\n"
+  heard = """
+    At rank 2, "kim" fits 2 candidates: Lee Kim, number 5, and Dana Kim, number 7.
+    {who}
+    A tie cannot answer a question, so this is a new ranking.
+    Everything you ranked would count.
+    Your first choice is a tie between Lee Kim, number 5, and Dana Kim, number 7.
+    Normalized line: 5=7
+    Practice is over. No vote was cast.
+    Normalized line: 5=7
+    """
+  check_practice("board.txt", input, heard)
 }
 
 test "a correction refuses a wrong separator, and a tie at a question may raise another"
     with scenarios {
-  heard = [
-    all_count,
-    "Your first choice is Brie Adams, number 4.",
-    "Normalized line: 4",
-    "Nothing changed.",
-    "\"lee/kim\" does not start any candidate's name. In a ranking, choices need a greater-than sign between them.",
-    "At rank 1, \"kim\" fits 2 candidates: Lee Kim, number 5, and Dana Kim, number 7.",
-    who,
-    "A tie cannot answer a question, so this is a new ranking.",
-    "At rank 1, \"kim\" fits 2 candidates: Lee Kim, number 5, and Dana Kim, number 7.",
-    who,
-    all_count,
-    "Your first choice is a tie between Maryanne Fox, number 2, and Dana Kim, number 7.",
-    "Normalized line: 2=7",
-    over,
-    "Normalized line: 2=7",
-  ]
-  check_board("4\nadd lee/kim\nkim\nfox=kim\n7\n", heard)
-}
-
-fn check_ballot(files: Str, input: Str, stdout: Str, exit_code: u8 = 0) {
-  with_tool(() => {
-    expect run_command(files, input: input) == CommandResult { exit_code, stdout }
-  })
+  input = "4\nadd lee/kim\nkim\nfox=kim\n7\n"
+  heard = """
+    Everything you ranked would count.
+    Your first choice is Brie Adams, number 4.
+    Normalized line: 4
+    Nothing changed.
+    "lee/kim" does not start any candidate's name. In a ranking, choices need a greater-than sign between them.
+    At rank 1, "kim" fits 2 candidates: Lee Kim, number 5, and Dana Kim, number 7.
+    {who}
+    A tie cannot answer a question, so this is a new ranking.
+    At rank 1, "kim" fits 2 candidates: Lee Kim, number 5, and Dana Kim, number 7.
+    {who}
+    Everything you ranked would count.
+    Your first choice is a tie between Maryanne Fox, number 2, and Dana Kim, number 7.
+    Normalized line: 2=7
+    Practice is over. No vote was cast.
+    Normalized line: 2=7
+    """
+  check_practice("board.txt", input, heard)
 }
 
 test "the first wrong file of several is named, with no greeting" with scenarios {
@@ -281,11 +287,7 @@ test "the first wrong file of several is named, with no greeting" with scenarios
 }
 
 test "several contests are greeted together, and each is in the farewell" with scenarios {
-  stdout = """
-    This is a practice ballot with 2 contests.
-    Type names or ballot numbers, best first, with a greater-than sign between them.
-    Type list for the candidates, next for the next contest, help for more, or done to finish.
-    Contest 1 of 2 is Mayor.
+  heard = """
     Everything you ranked would count.
     Your first choice is Ben Tran, number 2.
     Normalized line: 2
@@ -294,17 +296,13 @@ test "several contests are greeted together, and each is in the farewell" with s
     Normalized line: 2
     Contest 2 of 2 is Council District 3.
     You have no ranking for this contest.
-
     """
-  check_ballot("mayor.txt council.txt", "ben\n" + each("", "done\n1\n"), stdout)
+  check_practice("mayor.txt council.txt", "ben\n" + each("", "done\n1\n"), heard)
 }
 
 test "with one contest, the words for moving are just names" with scenarios {
   input = "back\nreview\n"
-  stdout = """
-    This is a practice ballot for Council District 3.
-    Type names or ballot numbers, best first, with a greater-than sign between them.
-    Type list for the candidates, help for more, or done to finish.
+  heard = """
     Everything you ranked would count.
     Your first choice is Jo Backus, number 1.
     Normalized line: 1
@@ -312,18 +310,13 @@ test "with one contest, the words for moving are just names" with scenarios {
     {who}
     Practice is over. No vote was cast.
     Your last ranking was not understood, so there is no normalized line.
-
     """
-  check_ballot("council.txt", input, stdout, exit_code: 1)
+  check_practice("council.txt", input, heard, exit_code: 1)
 }
 
 test "each contest keeps its own ranking and undo" with scenarios {
   input = "back\n1>2\nadd lee\nnext\nundo\nback>\n2>1\nback\nundo\ncontest 1\nnext\nundo\n"
-  stdout = """
-    This is a practice ballot with 2 contests.
-    Type names or ballot numbers, best first, with a greater-than sign between them.
-    Type list for the candidates, next for the next contest, help for more, or done to finish.
-    Contest 1 of 2 is Mayor.
+  heard = """
     This is the first contest.
     Everything you ranked would count.
     Your first choice is Maria Okafor, number 1.
@@ -375,18 +368,13 @@ test "each contest keeps its own ranking and undo" with scenarios {
     Normalized line: 1>2
     Contest 2 of 2 is Council District 3.
     Normalized line: 1
-
     """
-  check_ballot("mayor.txt council.txt", input, stdout)
+  check_practice("mayor.txt council.txt", input, heard)
 }
 
 test "contest goes by position, and never guesses a title" with scenarios {
   input = "contest district\ncontest 4\ncontest\nContest District 1\ncontest 1\ncontest 3\n"
-  stdout = """
-    This is a practice ballot with 3 contests.
-    Type names or ballot numbers, best first, with a greater-than sign between them.
-    Type list for the candidates, next for the next contest, help for more, or done to finish.
-    Contest 1 of 3 is Mayor.
+  heard = """
     Nothing changed.
     To go to a contest, type a line like: contest 2.
     Contest 1 of 3 is Mayor.
@@ -427,18 +415,13 @@ test "contest goes by position, and never guesses a title" with scenarios {
     You have no ranking for this contest.
     Contest 3 of 3 is School District 1.
     You have no ranking for this contest.
-
     """
-  check_ballot("mayor.txt council.txt schools.txt", input, stdout)
+  check_practice("mayor.txt council.txt schools.txt", input, heard)
 }
 
 test "a name from another contest gets a hint, and an open question exits with 1" with scenarios {
   input = "2\nnext\n3>1>2\ncontest may\nback>hill\nundo\nruiz>ruiz>to\n"
-  stdout = """
-    This is a practice ballot with 3 contests.
-    Type names or ballot numbers, best first, with a greater-than sign between them.
-    Type list for the candidates, next for the next contest, help for more, or done to finish.
-    Contest 1 of 3 is Mayor.
+  heard = """
     Everything you ranked would count.
     Your first choice is Ben Tran, number 2.
     Normalized line: 2
@@ -477,18 +460,13 @@ test "a name from another contest gets a hint, and an open question exits with 1
     Normalized line: 3>1
     Contest 3 of 3 is Council District 3.
     You have no ranking for this contest.
-
     """
-  check_ballot("mayor.txt schools.txt council.txt", input, stdout, exit_code: 1)
+  check_practice("mayor.txt schools.txt council.txt", input, heard, exit_code: 1)
 }
 
 test "a whole ballot is ranked and reviewed" with scenarios {
   input = "mar>ben\nnext\nhill>back>ann\nNEXT\neve=linh\nnext\nreview\ndone\n"
-  stdout = """
-    This is a practice ballot with 3 contests.
-    Type names or ballot numbers, best first, with a greater-than sign between them.
-    Type list for the candidates, next for the next contest, help for more, or done to finish.
-    Contest 1 of 3 is Mayor.
+  heard = """
     Everything you ranked would count.
     Your first choice is Maria Okafor, number 1.
     Your second choice is Ben Tran, number 2.
@@ -535,18 +513,13 @@ test "a whole ballot is ranked and reviewed" with scenarios {
     Normalized line: 3>1>2
     Contest 3 of 3 is School District 1.
     Normalized line: 1=3
-
     """
-  check_ballot("mayor.txt council.txt schools.txt", input, stdout)
+  check_practice("mayor.txt council.txt schools.txt", input, heard)
 }
 
 test "the review sums up the contests that are blank or wouldn't count in full" with scenarios {
   input = "1>2=3\ncontest school\n0\nback\nreview\n"
-  stdout = """
-    This is a practice ballot with 3 contests.
-    Type names or ballot numbers, best first, with a greater-than sign between them.
-    Type list for the candidates, next for the next contest, help for more, or done to finish.
-    Contest 1 of 3 is Mayor.
+  heard = """
     1 entry would count, and 2 would not.
     Your first choice is Maria Okafor, number 1.
     At rank 2, Ben Tran, number 2, would not count, because rank 2 is a tie, and this contest stops counting at a tie.
@@ -588,18 +561,13 @@ test "the review sums up the contests that are blank or wouldn't count in full" 
     You have no ranking for this contest.
     Contest 3 of 3 is School District 1.
     Normalized line: 0
-
     """
-  check_ballot("mayor.txt council.txt schools.txt", input, stdout)
+  check_practice("mayor.txt council.txt schools.txt", input, heard)
 }
 
 test "moving and reviewing wait for an answer, and help tells of them" with scenarios {
   input = "1>2\nadd okafor\nhill>dan\nnext\nreview\nsam\nhelp\n"
-  stdout = """
-    This is a practice ballot with 3 contests.
-    Type names or ballot numbers, best first, with a greater-than sign between them.
-    Type list for the candidates, next for the next contest, help for more, or done to finish.
-    Contest 1 of 3 is Council District 3.
+  heard = """
     Everything you ranked would count.
     Your first choice is Jo Backus, number 1.
     Your second choice is Ann Ruiz, number 2.
@@ -642,17 +610,13 @@ test "moving and reviewing wait for an answer, and help tells of them" with scen
     You have no ranking for this contest.
     Contest 3 of 3 is School District 1.
     You have no ranking for this contest.
-
     """
-  check_ballot("council.txt mayor.txt schools.txt", input, stdout)
+  check_practice("council.txt mayor.txt schools.txt", input, heard)
 }
 
 test "a line of digits is a ranking" with scenarios {
   input = "312\n"
-  stdout = """
-    This is a practice ballot for Mayor.
-    Type names or ballot numbers, best first, with a greater-than sign between them.
-    Type list for the candidates, help for more, or done to finish.
+  heard = """
     Everything you ranked would count.
     Your first choice is Lee Novak, number 3.
     Your second choice is Maria Okafor, number 1.
@@ -660,17 +624,13 @@ test "a line of digits is a ranking" with scenarios {
     Normalized line: 3>1>2
     Practice is over. No vote was cast.
     Normalized line: 3>1>2
-
     """
-  check_ballot("mayor.txt", input, stdout)
+  check_practice("mayor.txt", input, heard)
 }
 
 test "a 0 among the digits skips a rank" with scenarios {
   input = "301\n03\n1002\n00\n"
-  stdout = """
-    This is a practice ballot for Mayor.
-    Type names or ballot numbers, best first, with a greater-than sign between them.
-    Type list for the candidates, help for more, or done to finish.
+  heard = """
     Everything you ranked would count.
     Your first choice is Lee Novak, number 3.
     Your second choice is Maria Okafor, number 1, moved up from rank 3.
@@ -690,17 +650,13 @@ test "a 0 among the digits skips a rank" with scenarios {
     Normalized line: 0
     Practice is over. No vote was cast.
     Normalized line: 0
-
     """
-  check_ballot("mayor.txt", input, stdout)
+  check_practice("mayor.txt", input, heard)
 }
 
 test "a doubled digit is a repeat, and a line of digits is one step for undo" with scenarios {
   input = "112345\n  21 \nundo\n"
-  stdout = """
-    This is a practice ballot for Mayor.
-    Type names or ballot numbers, best first, with a greater-than sign between them.
-    Type list for the candidates, help for more, or done to finish.
+  heard = """
     4 entries would count, and 2 would not.
     Your first choice is Maria Okafor, number 1.
     Your second choice is Ben Tran, number 2, moved up from rank 3.
@@ -724,17 +680,13 @@ test "a doubled digit is a repeat, and a line of digits is one step for undo" wi
     Normalized line: 1>2>3>4
     Practice is over. No vote was cast.
     Normalized line: 1>2>3>4
-
     """
-  check_ballot("mayor.txt", input, stdout)
+  check_practice("mayor.txt", input, heard)
 }
 
 test "a digit that's too high is asked about, and the answer is one number" with scenarios {
   input = "172\n45\n4\n96\n"
-  stdout = """
-    This is a practice ballot for Mayor.
-    Type names or ballot numbers, best first, with a greater-than sign between them.
-    Type list for the candidates, help for more, or done to finish.
+  heard = """
     At rank 2, "7" is not a ballot number. The highest is 5.
     {who}
     At rank 2, "45" is not a ballot number. The highest is 5.
@@ -748,17 +700,13 @@ test "a digit that's too high is asked about, and the answer is one number" with
     {who}
     Practice is over. No vote was cast.
     Your last ranking was not understood, so there is no normalized line.
-
     """
-  check_ballot("mayor.txt", input, stdout, exit_code: 1)
+  check_practice("mayor.txt", input, heard, exit_code: 1)
 }
 
 test "digits are one number in a correction, or beside a sign or a space" with scenarios {
   input = "21\nadd 34\nput 3 at rank 01\n31>2\nundo\n31 2\nundo\n"
-  stdout = """
-    This is a practice ballot for Mayor.
-    Type names or ballot numbers, best first, with a greater-than sign between them.
-    Type list for the candidates, help for more, or done to finish.
+  heard = """
     Everything you ranked would count.
     Your first choice is Ben Tran, number 2.
     Your second choice is Maria Okafor, number 1.
@@ -788,18 +736,13 @@ test "digits are one number in a correction, or beside a sign or a space" with s
     Normalized line: 3>2>1
     Practice is over. No vote was cast.
     Normalized line: 3>2>1
-
     """
-  check_ballot("mayor.txt", input, stdout)
+  check_practice("mayor.txt", input, heard)
 }
 
 test "digits rank the current contest, and are one number after contest" with scenarios {
   input = "321\ncontest 02\n4412\n204\nreview\n"
-  stdout = """
-    This is a practice ballot with 2 contests.
-    Type names or ballot numbers, best first, with a greater-than sign between them.
-    Type list for the candidates, next for the next contest, help for more, or done to finish.
-    Contest 1 of 2 is School District 1.
+  heard = """
     2 entries would count, and 1 would not.
     Your first choice is Eve Park, number 3.
     Your second choice is Omar Ruiz, number 2.
@@ -843,16 +786,12 @@ test "digits rank the current contest, and are one number after contest" with sc
     Normalized line: 3>2
     Contest 2 of 2 is Auditor.
     Normalized line: 2
-
     """
-  check_ballot("schools.txt auditor.txt", input, stdout)
+  check_practice("schools.txt auditor.txt", input, heard)
 }
 
 test "help tells of the number pad" with scenarios {
-  stdout = """
-    This is a practice ballot for Council District 3.
-    Type names or ballot numbers, best first, with a greater-than sign between them.
-    Type list for the candidates, help for more, or done to finish.
+  heard = """
     Type names or ballot numbers, best first, with a greater-than sign between them.
     The start of a first or last name is enough.
     An equals sign ties two candidates, and 0 skips a rank.
@@ -871,18 +810,14 @@ test "help tells of the number pad" with scenarios {
     Normalized line: 2>3
     Practice is over. No vote was cast.
     Normalized line: 2>3
-
     """
-  check_ballot("council.txt", "help\n23\n", stdout)
+  check_practice("council.txt", "help\n23\n", heard)
 }
 
 test "a correction with an unclear name says what to type, since it asks no question"
     with scenarios {
   input = "1>2\nadd dan\nadd 9\nswap 1 and dan\nadd 4\n"
-  stdout = """
-    This is a practice ballot for Mayor of Willow Creek.
-    Type names or ballot numbers, best first, with a greater-than sign between them.
-    Type list for the candidates, help for more, or done to finish.
+  heard = """
     Everything you ranked would count.
     Your first choice is Maria Okafor, number 1.
     Your second choice is Ben Tran, number 2.
@@ -902,17 +837,13 @@ test "a correction with an unclear name says what to type, since it asks no ques
     Normalized line: 1>2>4
     Practice is over. No vote was cast.
     Normalized line: 1>2>4
-
     """
-  check_ballot("willow-creek.txt", input, stdout)
+  check_practice("willow-creek.txt", input, heard)
 }
 
 test "put fills a skipped rank, and pushes nothing down" with scenarios {
   input = "1>>3>4>5\nput 2 at rank 2\nundo\nput daniel at rank 2\nput 2 at rank 2\n"
-  stdout = """
-    This is a practice ballot for Mayor of Willow Creek.
-    Type names or ballot numbers, best first, with a greater-than sign between them.
-    Type list for the candidates, help for more, or done to finish.
+  heard = """
     Everything you ranked would count.
     Your first choice is Maria Okafor, number 1.
     Your second choice is Lee Novak, number 3, moved up from rank 3.
@@ -950,18 +881,14 @@ test "put fills a skipped rank, and pushes nothing down" with scenarios {
     Normalized line: 1>2>5>3>4
     Practice is over. No vote was cast.
     Normalized line: 1>2>5>3>4
-
     """
-  check_ballot("willow-creek.txt", input, stdout)
+  check_practice("willow-creek.txt", input, heard)
 }
 
 test "put fills a skipped rank after leaving a tie, but not after closing up an earlier rank"
     with scenarios {
   input = "1=2>>3\nput 2 at rank 2\n1>2>>4\nput 2 at rank 2\nput 1 at rank 3\nput 3 at rank 2\n"
-  stdout = """
-    This is a practice ballot for Town Clerk.
-    Type names or ballot numbers, best first, with a greater-than sign between them.
-    Type list for the candidates, help for more, or done to finish.
+  heard = """
     2 entries would count, and 1 would not.
     Your first choice is a tie between Mary-Ann J. Cole, number 1, and Maryann Coleman, number 2.
     Rank 2 is skipped.
@@ -998,17 +925,13 @@ test "put fills a skipped rank after leaving a tie, but not after closing up an 
     Normalized line: 2>3>1>4
     Practice is over. No vote was cast.
     Normalized line: 2>3>1>4
-
     """
-  check_ballot("clerk.txt", input, stdout)
+  check_practice("clerk.txt", input, heard)
 }
 
 test "a name without its middle initial is asked about if it sounds like another" with scenarios {
   input = "maryann cole>ana delacruz>john mc donald\n1\n"
-  stdout = """
-    This is a practice ballot for Town Clerk.
-    Type names or ballot numbers, best first, with a greater-than sign between them.
-    Type list for the candidates, help for more, or done to finish.
+  heard = """
     At rank 1, "maryann cole" fits 2 candidates: Mary-Ann J. Cole, number 1, and Maryann Coleman, number 2.
     {who}
     Everything you ranked would count.
@@ -1018,18 +941,14 @@ test "a name without its middle initial is asked about if it sounds like another
     Normalized line: 1>3>4
     Practice is over. No vote was cast.
     Normalized line: 1>3>4
-
     """
-  check_ballot("clerk.txt", input, stdout)
+  check_practice("clerk.txt", input, heard)
 }
 
 test "a fragment needs a break where it leaves a word out, and keeps the name's order"
     with scenarios {
   input = "anadelacruz\ndelacruz ana\nmaryann ann\nana dela\nadd jo mc don\nadd maryann cole\n"
-  stdout = """
-    This is a practice ballot for Town Clerk.
-    Type names or ballot numbers, best first, with a greater-than sign between them.
-    Type list for the candidates, help for more, or done to finish.
+  heard = """
     At rank 1, "anadelacruz" does not start any candidate's name.
     {who}
     At rank 1, "delacruz ana" does not start any candidate's name. In a ranking, choices need a greater-than sign between them.
@@ -1048,19 +967,14 @@ test "a fragment needs a break where it leaves a word out, and keeps the name's 
     Type the whole correction again, with a ballot number in place of that name. A number alone would start a new ranking.
     Practice is over. No vote was cast.
     Normalized line: 3>4
-
     """
-  check_ballot("clerk.txt", input, stdout)
+  check_practice("clerk.txt", input, heard)
 }
 
 test "a control code that Unicode calls white space is ignored only at the ends of a line"
     with scenarios {
   input = "ma\u{c}ria\n1\r\nadd be\u{b}n\ncontest sch\u{85}ool\n2\r>3\n\u{c}2\n"
-  stdout = """
-    This is a practice ballot with 2 contests.
-    Type names or ballot numbers, best first, with a greater-than sign between them.
-    Type list for the candidates, next for the next contest, help for more, or done to finish.
-    Contest 1 of 2 is Mayor of Willow Creek.
+  heard = """
     At rank 1, "ma\u{fffd}ria" does not start any candidate's name.
     {who}
     Everything you ranked would count.
@@ -1083,17 +997,13 @@ test "a control code that Unicode calls white space is ignored only at the ends 
     Normalized line: 2>3
     Contest 2 of 2 is School Board.
     You have no ranking for this contest.
-
     """
-  check_ballot("willow-creek.txt willow-creek-schools.txt", input, stdout)
+  check_practice("willow-creek.txt willow-creek-schools.txt", input, heard)
 }
 
 test "a tab or another kind of space is heard as an ordinary one" with scenarios {
   input = "mar\tben\n3\t1\t2\nmar\u{a0}ben\nmaria\tokafor\nadd\u{3000}ben\n"
-  stdout = """
-    This is a practice ballot for Mayor of Willow Creek.
-    Type names or ballot numbers, best first, with a greater-than sign between them.
-    Type list for the candidates, help for more, or done to finish.
+  heard = """
     At rank 1, "mar ben" does not start any candidate's name. In a ranking, choices need a greater-than sign between them.
     {who}
     At rank 1, "3 1 2" does not start any candidate's name. In a ranking, choices need a greater-than sign between them.
@@ -1109,7 +1019,6 @@ test "a tab or another kind of space is heard as an ordinary one" with scenarios
     Normalized line: 1>2
     Practice is over. No vote was cast.
     Normalized line: 1>2
-
     """
-  check_ballot("willow-creek.txt", input, stdout)
+  check_practice("willow-creek.txt", input, heard)
 }
