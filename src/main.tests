@@ -1,6 +1,6 @@
 // These tests run the real main on a simulated machine, to try its streams, files and exit codes.
 // Whole conversations are in transcripts/, by subject, and use `check_practice` from here.
-import server/scenarios { CommandResult, becomes_true, run_command, start_command }
+import server/scenarios { CommandResult, becomes_true, run_command, start_command, write_file }
 import ./samples
 
 const example: [u8] = embed "../examples/willow-creek.txt"
@@ -28,6 +28,35 @@ const clerk_file = """
   candidate: John A. McDonald
   """
 
+const months_file = """
+  contest: Best Month
+  ties: allow
+  skipped ranks: ignore
+  repeats: ignore
+  candidate: Jan
+  candidate: Feb
+  candidate: Mar
+  candidate: Apr
+  candidate: May
+  candidate: Jun
+  candidate: Jul
+  candidate: Aug
+  candidate: Sep
+  candidate: Oct
+  candidate: Nov
+  candidate: Dec
+  """
+
+const parks_file = """
+  contest: Parks Board
+  ties: ignore
+  skipped ranks: ignore
+  repeats: stop
+  candidate: Ana Cole
+  candidate: Raj Patel
+  candidate: Tom Fox
+  """
+
 fn disk() -> List<(Str, [u8])> {
   [
     ("willow-creek.txt", example),
@@ -37,6 +66,8 @@ fn disk() -> List<(Str, [u8])> {
     ("clerk.txt", clerk_file),
     ("council.txt", samples.council_file),
     ("mayor.txt", samples.mayor_file),
+    ("months.txt", months_file),
+    ("parks.txt", parks_file),
     ("schools.txt", samples.schools_file),
     ("no-colon.txt", "ties: maybe\nBob"),
     ("no-repeats.txt", "contest: Sheriff\nties: stop\nskipped ranks: stop\ncandidate: Pat Cole\n"),
@@ -112,6 +143,15 @@ test "a missing or wrong contest file exits with 2" with scenarios {
     run = run_command("no-colon.txt")
     expect run.exit_code == 2 and run.stdout == ""
     expect run.stderr.starts_with("readback: in the contest file, line 2 must have a setting")
+  })
+}
+
+test "a rule with a wrong value is refused with the values that it may have" with scenarios {
+  file = samples.mayor_file.replace("ties: stop", "ties: maybe")
+  stderr = "readback: in the contest file, on line 2, ties must be allow, ignore or stop\n"
+  with_tool(() => {
+    write_file("wrong-ties.txt", file)
+    expect run_command("wrong-ties.txt", input: "1>2\n") == CommandResult { exit_code: 2, stderr }
   })
 }
 

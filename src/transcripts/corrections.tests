@@ -141,3 +141,83 @@ test "put fills a skipped rank after leaving a tie, but not after closing up an 
     """
   check_practice("clerk.txt", input, heard)
 }
+
+test "swap, change and remove are each read back" with scenarios {
+  input =
+    "1>2>3>4\nswap mar and kim\nchange ben to ruiz\nremove lee\nchange rank 2 to 0\nremove rank 2\n"
+  heard = """
+    Everything you ranked would count.
+    Your first choice is Maria Okafor, number 1.
+    Your second choice is Ben Tran, number 2.
+    Your third choice is Lee Novak, number 3.
+    Your fourth choice is Dana Kim, number 4.
+    Normalized line: 1>2>3>4
+    Everything you ranked would count.
+    Your first choice is Dana Kim, number 4.
+    Your second choice is Ben Tran, number 2.
+    Your third choice is Lee Novak, number 3.
+    Your fourth choice is Maria Okafor, number 1.
+    Normalized line: 4>2>3>1
+    Everything you ranked would count.
+    Your first choice is Dana Kim, number 4.
+    Your second choice is Daniel Ruiz, number 5.
+    Your third choice is Lee Novak, number 3.
+    Your fourth choice is Maria Okafor, number 1.
+    Normalized line: 4>5>3>1
+    Everything you ranked would count.
+    Your first choice is Dana Kim, number 4.
+    Your second choice is Daniel Ruiz, number 5.
+    Your third choice is Maria Okafor, number 1.
+    Normalized line: 4>5>1
+    Everything you ranked would count.
+    Your first choice is Dana Kim, number 4.
+    Your second choice is Maria Okafor, number 1, moved up from rank 3.
+    Rank 2 is skipped.
+    Normalized line: 4>1
+    Everything you ranked would count.
+    Your first choice is Dana Kim, number 4.
+    Your second choice is Maria Okafor, number 1.
+    Normalized line: 4>1
+    Practice is over. No vote was cast.
+    Normalized line: 4>1
+    """
+  check_practice("mayor.txt", input, heard)
+}
+
+test "each refused correction says why, and leaves the ranking alone" with scenarios {
+  input = "remove rank 1\n1\nremove rank 2\nadd 2\nput 3 at rank 4\nremove lee\nswap 1 2\nadd zed\n1>dan\nremove 1\nundo\n"
+  heard = """
+    Nothing changed.
+    Your ranking has no ranks yet.
+    Everything you ranked would count.
+    Your first choice is Maria Okafor, number 1.
+    Normalized line: 1
+    Nothing changed.
+    For that change, the rank must be 1.
+    Everything you ranked would count.
+    Your first choice is Maria Okafor, number 1.
+    Your second choice is Ben Tran, number 2.
+    Normalized line: 1>2
+    Nothing changed.
+    For that change, the rank must be from 1 to 3.
+    Nothing changed.
+    Lee Novak, number 3, is not in your ranking.
+    Nothing changed.
+    To swap two candidates, type a line like: swap 3 and 1.
+    Nothing changed.
+    "zed" does not start any candidate's name.
+    At rank 2, "dan" fits 2 candidates: Dana Kim, number 4, and Daniel Ruiz, number 5.
+    {who}
+    Nothing changed. There is a question to answer first.
+    At rank 2, "dan" fits 2 candidates: Dana Kim, number 4, and Daniel Ruiz, number 5.
+    {who}
+    Undone.
+    Everything you ranked would count.
+    Your first choice is Maria Okafor, number 1.
+    Your second choice is Ben Tran, number 2.
+    Normalized line: 1>2
+    Practice is over. No vote was cast.
+    Normalized line: 1>2
+    """
+  check_practice("mayor.txt", input, heard)
+}

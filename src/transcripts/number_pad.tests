@@ -178,3 +178,38 @@ test "digits rank the current contest, and are one number after contest" with sc
     """
   check_practice("schools.txt auditor.txt", input, heard)
 }
+
+test "with twelve candidates, a ballot number is that candidate and other digits are ranks"
+    with scenarios {
+  input = "12\n13\n120\n12>11>10>9>8>7>6>5>4>3>2>1\n"
+  heard = """
+    Everything you ranked would count.
+    Your first choice is Dec, number 12.
+    Normalized line: 12
+    Everything you ranked would count.
+    Your first choice is Jan, number 1.
+    Your second choice is Mar, number 3.
+    Normalized line: 1>3
+    Everything you ranked would count.
+    Your first choice is Jan, number 1.
+    Your second choice is Feb, number 2.
+    Normalized line: 1>2
+    Everything you ranked would count.
+    Your first choice is Dec, number 12.
+    Your second choice is Nov, number 11.
+    Your third choice is Oct, number 10.
+    Your fourth choice is Sep, number 9.
+    Your fifth choice is Aug, number 8.
+    Your sixth choice is Jul, number 7.
+    Your seventh choice is Jun, number 6.
+    Your eighth choice is May, number 5.
+    Your ninth choice is Apr, number 4.
+    Your tenth choice is Mar, number 3.
+    Your 11th choice is Feb, number 2.
+    Your 12th choice is Jan, number 1.
+    Normalized line: 12>11>10>9>8>7>6>5>4>3>2>1
+    Practice is over. No vote was cast.
+    Normalized line: 12>11>10>9>8>7>6>5>4>3>2>1
+    """
+  check_practice("months.txt", input, heard)
+}

@@ -70,3 +70,74 @@ test "with one contest, the words for moving are just names" with scenarios {
     """
   check_practice("council.txt", input, heard, exit_code: 1)
 }
+
+test "list, rules, read and undo need no ranking, and nothing is read after quit" with scenarios {
+  input = "list\n\nRULES\nread\nundo\nquit\n1\n"
+  heard = """
+    This contest has 3 candidates.
+    Number 1 is Ana Cole.
+    Number 2 is Raj Patel.
+    Number 3 is Tom Fox.
+    You may use as many ranks as you like.
+    A tie is passed over. Nobody in it counts at that rank, but later ranks still count.
+    A skipped rank is passed over, and later choices move up.
+    Counting stops at a rank that repeats a candidate. Nobody in it or after it counts.
+    You have no ranking yet.
+    Type names or ballot numbers, best first, with a greater-than sign between them.
+    There is nothing to undo.
+    Practice is over. No vote was cast.
+    """
+  check_practice("parks.txt", input, heard)
+}
+
+test "a step that changes nothing is no step for undo" with scenarios {
+  input = "1>2\n1>2>dan\n0\n1>2>3\nput 3 at rank 3\nundo\nundo\n"
+  heard = """
+    Everything you ranked would count.
+    Your first choice is Maria Okafor, number 1.
+    Your second choice is Ben Tran, number 2.
+    Normalized line: 1>2
+    At rank 3, "dan" fits 2 candidates: Dana Kim, number 4, and Daniel Ruiz, number 5.
+    {who}
+    Everything you ranked would count.
+    Your first choice is Maria Okafor, number 1.
+    Your second choice is Ben Tran, number 2.
+    Normalized line: 1>2
+    Everything you ranked would count.
+    Your first choice is Maria Okafor, number 1.
+    Your second choice is Ben Tran, number 2.
+    Your third choice is Lee Novak, number 3.
+    Normalized line: 1>2>3
+    Everything you ranked would count.
+    Your first choice is Maria Okafor, number 1.
+    Your second choice is Ben Tran, number 2.
+    Your third choice is Lee Novak, number 3.
+    Normalized line: 1>2>3
+    Undone.
+    Everything you ranked would count.
+    Your first choice is Maria Okafor, number 1.
+    Your second choice is Ben Tran, number 2.
+    Normalized line: 1>2
+    Undone.
+    You have no ranking yet.
+    Type names or ballot numbers, best first, with a greater-than sign between them.
+    Practice is over. No vote was cast.
+    """
+  check_practice("mayor.txt", input, heard)
+}
+
+test "a tie that is passed over makes no repeat, and a doubled mark counts once" with scenarios {
+  input = "1=2>1>3=3\n"
+  heard = """
+    2 entries would count, and 3 would not.
+    Your first choice is Ana Cole, number 1, moved up from rank 2.
+    Your second choice is Tom Fox, number 3, moved up from rank 3.
+    At rank 1, Ana Cole, number 1, would not count, because that rank is a tie, and this contest passes over ties.
+    At rank 1, Raj Patel, number 2, would not count, because that rank is a tie, and this contest passes over ties.
+    At rank 3, Tom Fox, number 3, would not count, because it repeats a candidate who already counts at the same rank.
+    Normalized line: 1>3
+    Practice is over. No vote was cast.
+    Normalized line: 1>3
+    """
+  check_practice("parks.txt", input, heard)
+}

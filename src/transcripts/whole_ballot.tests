@@ -316,3 +316,37 @@ test "the review sums up the contests that are blank or wouldn't count in full" 
     """
   check_practice("mayor.txt council.txt schools.txt", input, heard)
 }
+
+test "a file that is given twice is two contests" with scenarios {
+  input = "ben\n\tNEXT \ncontest mayor\nnext 2\nundo\nlee\ncontest\t1\n"
+  heard = """
+    Everything you ranked would count.
+    Your first choice is Ben Tran, number 2.
+    Normalized line: 2
+    Contest 2 of 2 is Mayor.
+    You have no ranking yet.
+    Type names or ballot numbers, best first, with a greater-than sign between them.
+    Nothing changed.
+    To go to a contest, type a line like: contest 2.
+    Contest 1 of 2 is Mayor.
+    Contest 2 of 2 is Mayor.
+    At rank 1, "next 2" does not start any candidate's name. In a ranking, choices need a greater-than sign between them.
+    {who}
+    Undone.
+    You have no ranking yet.
+    Type names or ballot numbers, best first, with a greater-than sign between them.
+    Everything you ranked would count.
+    Your first choice is Lee Novak, number 3.
+    Normalized line: 3
+    Contest 1 of 2 is Mayor.
+    Everything you ranked would count.
+    Your first choice is Ben Tran, number 2.
+    Normalized line: 2
+    Practice is over. No vote was cast.
+    Contest 1 of 2 is Mayor.
+    Normalized line: 2
+    Contest 2 of 2 is Mayor.
+    Normalized line: 3
+    """
+  check_practice("mayor.txt mayor.txt", input, heard)
+}
