@@ -79,6 +79,23 @@ fn words_of(text: Str) -> Words {
 
 fn has_letter(words: Words) -> Bool { words.any(word => word.chars.any(c => unicode.is_letter(c))) }
 
+// This is the whole rule of how words fit. The fragment's words divide into runs that each, with no
+// gaps, start the name from one of its words onward. The last run begins at the word `first`, and
+// the other runs fit in the words before that.
+spec fn fits_in_runs(fragment: [Text], name: [Text]) -> Bool {
+  decreases fragment.size
+
+  fragment.size == 0 or any cut in 0..fragment.size {
+    any first in 0..name.size {
+      name[first..].join("").starts_with(fragment[cut..].join(""))
+        and fits_in_runs(fragment[..cut], name[..first])
+    }
+  }
+}
+
+// The next two aren't further ways to fit. They only state what must always fit, so that no change
+// to the rule of runs can lose it.
+
 // With no gaps in either, the fragment starts the name from one of the name's words onward.
 spec fn sounds_like(fragment: [Text], name: [Text]) -> Bool {
   any first in 0..name.size { name[first..].join("").starts_with(fragment.join("")) }
@@ -91,19 +108,6 @@ spec fn fits_by_words(fragment: [Text], name: [Text]) -> Bool {
   last = fragment.last() else return true
   any at in 0..name.size {
     name[at].starts_with(last) and fits_by_words(fragment[..fragment.size - 1], name[..at])
-  }
-}
-
-// The fragment's words divide into runs that each sound like the name from one of its words onward.
-// The last run begins at the word `first`, and the other runs fit in the words before that.
-spec fn fits_in_runs(fragment: [Text], name: [Text]) -> Bool {
-  decreases fragment.size
-
-  fragment.size == 0 or any cut in 0..fragment.size {
-    any first in 0..name.size {
-      name[first..].join("").starts_with(fragment[cut..].join(""))
-        and fits_in_runs(fragment[..cut], name[..first])
-    }
   }
 }
 
@@ -143,6 +147,7 @@ fn ends_of(word: Str, name: Name, ends: [Size], earliest: Size) -> List<Size> {
     start += part.size
   }
 
+  // This check is only for speed. Sorting every time makes ranking by name a fifth slower.
   if found.size > 1 {
     found.sort()
     found.dedup()
@@ -196,13 +201,6 @@ pub fn fits(fragment: Name, name: Name) -> Bool {
 
   // Nor does leaving out some of the name's words, or the ends of others.
   claim if may_fit and fits_by_words(fragment.words, name.words) { result }
-
-  // A fragment of one word fits wherever in the name that word starts.
-  claim if fragment.words.size == 1 and may_fit {
-    result
-      == (sounds_like(fragment.words, name.words)
-        or any word in name.words { word.starts_with(fragment.words[0]) })
-  }
 
   proof each_word_is_a_run(fragment.words, name.words)
   divides_into_runs(fragment, name)

@@ -99,40 +99,14 @@ test "punctuation alone fits nobody, even a lone candidate" {
   expect found(["Ann"], each("", "?", "-", "'")) == []
 }
 
+// The rule of runs, against a plain model.
+
+// Words that start and continue each other.
 type Word = a | ab | abc | b | c
 
-// Tries every way to pair the fragment's words with the name's.
-fn model_fits_by_words(fragment: [Text], name: [Text]) -> Bool {
-  if fragment.is_empty() { return true }
-  for at, word in name {
-    if word.starts_with(fragment[0]) and model_fits_by_words(fragment[1..], name[at + 1..]) {
-      return true
-    }
-  }
+fn spelled(words: [Word]) -> List<Text> { words.map(word => "{word.name}") }
 
-  false
-}
-
-fn model_fits_joined(fragment: [Text], name: [Text]) -> Bool {
-  for at in 0..name.size {
-    if name[at..].join("").starts_with(fragment.join("")) { return true }
-  }
-
-  false
-}
-
-test "a fragment fits just when it does in runs, as any does that fits word by word or joined up" (
-  fragment: [Word; 3],
-  name: [Word; 5],
-) {
-  typed = fragment[..each(1..=3)].map(word => "{word.name}")
-  full = name.map(word => "{word.name}")
-  does_fit = fits(Name(typed.join(" ")), Name(full.join(" ")))
-  expect does_fit == model_fits_in_runs(typed, full)
-  if model_fits_by_words(typed, full) or model_fits_joined(typed, full) { expect does_fit }
-}
-
-// A plain model of the rule in NOTES.md. It tries every first run, at every word of the name.
+// Tries every first run, at every word of the name.
 fn model_fits_in_runs(fragment: [Text], name: [Text]) -> Bool {
   if fragment.is_empty() { return true }
   for cut in 1..=fragment.size {
@@ -148,6 +122,12 @@ fn model_fits_in_runs(fragment: [Text], name: [Text]) -> Bool {
   }
 
   false
+}
+
+test "a fragment fits just when its words divide into runs" (fragment: [Word; 3], name: [Word; 5]) {
+  typed = spelled(fragment[..each(1..=3)])
+  full = spelled(name)
+  expect fits(Name(typed.join(" ")), Name(full.join(" "))) == model_fits_in_runs(typed, full)
 }
 
 // Every name of up to `most` words, from a few that start and continue each other.
@@ -190,4 +170,37 @@ test "a name fits with any words left out, however the rest is spaced" (heard: L
 
   name = heard.map(((word, _, _)) => "{word.name}").join(" ")
   expect fits(Name(typed), Name(name)) == not typed.is_blank()
+}
+
+// What must always fit, whatever the rule is.
+
+// Tries every way to pair the fragment's words with the name's.
+fn model_fits_by_words(fragment: [Text], name: [Text]) -> Bool {
+  if fragment.is_empty() { return true }
+  for at, word in name {
+    if word.starts_with(fragment[0]) and model_fits_by_words(fragment[1..], name[at + 1..]) {
+      return true
+    }
+  }
+
+  false
+}
+
+fn model_fits_joined(fragment: [Text], name: [Text]) -> Bool {
+  for at in 0..name.size {
+    if name[at..].join("").starts_with(fragment.join("")) { return true }
+  }
+
+  false
+}
+
+test "a fragment always fits if it does word by word, or joined up" (
+  fragment: [Word; 3],
+  name: [Word; 5],
+) {
+  typed = spelled(fragment[..each(1..=3)])
+  full = spelled(name)
+  if model_fits_by_words(typed, full) or model_fits_joined(typed, full) {
+    expect fits(Name(typed.join(" ")), Name(full.join(" ")))
+  }
 }
