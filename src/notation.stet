@@ -1,6 +1,7 @@
 // Reads and writes lines such as `mar>2>lee=kim`.
 import unicode
 import ./counting { Ballot, Candidate, Rules }
+import ./lines
 import ./names { Name, Separator }
 
 part round_trip
@@ -12,30 +13,6 @@ pub type Doubt = no_such_number | no_such_name | several(List<Candidate>)
 
 // An entry that isn't understood, and where it is in its Entries.
 pub data Question { rank_index: Size, position: Size, typed: Text, doubt: Doubt }
-
-// Some control codes are white space to Unicode, so they would be trimmed off an entry or divide a
-// command's words. U+FFFD does neither, and is how any control code is quoted.
-fn stand_in_for(c: Char) -> Char {
-  claim c.is_space() or result == c
-
-  match c {
-    '\n'..='\r' | '\u{85}' => '\u{fffd}'
-    _ if c.is_space() => ' '
-    else => c
-  }
-}
-
-// Every typed line goes through this before anything reads it.
-pub fn tidy(typed: Str) -> Text {
-  claim result.char_list() == unicode.trim(typed).char_list().map(c => stand_in_for(c))
-
-  // No reader of the line can treat one kind of white space differently from another.
-  claim every c in result.char_list() { c == ' ' or not c.is_space() }
-
-  var line = ""
-  for c in unicode.trim(typed).chars { line.push_char(stand_in_for(c)) }
-  line
-}
 
 pub fn split_tie(text: Str) -> List<Text> {
   claim result == text.parts('=')
@@ -80,13 +57,6 @@ pub fn split_ranking(candidates: [Name], line: Str) -> Entries {
   }
 
   line.bytes.map(digit => ["{Char(digit)}"])
-}
-
-// The down arrow sends ESC [ B, which mustn't pass for a b with some punctuation. U+FFFD stands for
-// a letter that was lost.
-pub fn has_stray_code(text: Str) -> Bool {
-  text.char_list()
-    .any(c => c is '\u{0}'..='\u{1f}' | '\u{7f}'..='\u{9f}' | '\u{fffd}' and c != '\t')
 }
 
 // The entries are all ballot numbers, or 0.
@@ -167,7 +137,7 @@ pub fn identify(candidates: [Name], entry: Str) -> Candidate? fails Doubt {
     return Candidate.of(number)
   }
 
-  if has_stray_code(text) { fail Doubt.no_such_name }
+  if lines.has_stray_code(text) { fail Doubt.no_such_name }
   found = names.matches(candidates, Name(text))
   if found.is_empty() { fail Doubt.no_such_name }
   if found.size > 1 {

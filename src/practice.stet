@@ -4,6 +4,7 @@ import ./contest { Contest }
 import ./corrections
 import ./counting
 import ./guide
+import ./lines
 import ./names { Name }
 import ./notation
 import ./readback
@@ -57,7 +58,7 @@ fn read_command(input: [u8]) -> Command? {
   claim if input.size > 0 and input[0].is_digit() { result is none }
 
   if input.get(0) is some(byte) and byte.is_digit() { return none }
-  words = try corrections.command_words(notation.tidy(try input.utf8()))
+  words = try corrections.command_words(lines.tidy(try input.utf8()))
   match words {
     ["next"] => :next
     ["back"] => :back
@@ -84,7 +85,7 @@ fn find_contest(contests: [Contest], typed: Str) -> Size? {
   claim if not notation.is_number(entry) {
     every i in 0..contests.size {
       (result == some(i))
-        == (entry.size > 0 and not notation.has_stray_code(entry) and every j in 0..contests.size {
+        == (entry.size > 0 and not lines.has_stray_code(entry) and every j in 0..contests.size {
           names.fits(Name(entry), Name(contests[j].title)) == (j == i)
         })
     }
@@ -213,7 +214,7 @@ pub fn Practice.respond(edit self, input: [u8]) -> List<Text> {
       and session.is_turn(
         old @sessions[here],
         @sessions[here],
-        notation.tidy(input.utf8() else ""),
+        lines.tidy(input.utf8() else ""),
         result,
       )
   }

@@ -81,10 +81,10 @@ proof fn numeric_characters(text: [u8]) {
 pub proof fn tidying_keeps_a_numeric_line(line: Str) {
   require is_numeric(line)
 
-  claim tidy(line) == line
+  claim lines.tidy(line) == line
 
   numeric_characters(line)
   prove unicode.trim(line) == line
   unicode.utf8_round_trips_text(line)
-  unicode.utf8_round_trips_text(tidy(line))
+  unicode.utf8_round_trips_text(lines.tidy(line))
 }

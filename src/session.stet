@@ -5,6 +5,7 @@ import ./corrections { Misuse, Verb }
 import ./counting { Ballot }
 import ./editing { Refusal }
 import ./guide
+import ./lines
 import ./names { Name }
 import ./notation { Doubt, Entries, Question }
 import ./readback
@@ -62,14 +63,14 @@ fn wrong_contest_hints(contests: [Contest], question: Question) -> List<Text> {
   claim result
     == if contests.size > 1
         and question.doubt is :no_such_name
-        and not notation.has_stray_code(question.typed) {
+        and not lines.has_stray_code(question.typed) {
           spoken_hints(contests, Name(question.typed))
         } else {
           []
         }
 
   if contests.size < 2 or question.doubt is not :no_such_name { return [] }
-  if notation.has_stray_code(question.typed) { return [] }
+  if lines.has_stray_code(question.typed) { return [] }
 
   fragment = Name(question.typed)
   var sentences = List<Text>()
@@ -224,7 +225,7 @@ fn Session.enter_or_answer(edit self, line: Str) -> List<Text> {
 }
 
 pub fn Session.respond(edit self, input: [u8]) -> List<Text> {
-  spec typed = notation.tidy(input.utf8() else "")
+  spec typed = lines.tidy(input.utf8() else "")
 
   claim is_turn(old self, self, typed, result)
   claim asks_about_high_digit(old self, self, typed)
@@ -238,7 +239,7 @@ pub fn Session.respond(edit self, input: [u8]) -> List<Text> {
 
   // Replacing the bad bytes could turn one name into the start of another.
   text = input.utf8() else return ["That line is not UTF-8 text. Nothing changed."]
-  line = notation.tidy(text)
+  line = lines.tidy(text)
   if line.is_empty() { return [] }
   if Request.from_name(line.lower_ascii()) is some(request) { return @serve(request) }
   if corrections.split_verb(line) is some((verb, words)) { return @correct(verb, words) }

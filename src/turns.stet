@@ -179,7 +179,7 @@ pub proof fn typed_back_line_reads_the_same(
 
   require earlier.history.has(ballot), before.contest == earlier.contest
   require before.pending is none or line.has('>') or line.has('=')
-  require is_turn(before, after, notation.tidy(line), sentences)
+  require is_turn(before, after, lines.tidy(line), sentences)
 
   claim after.pending is none and after.history.last() == some(ranking)
   claim counting.count(before.contest.rules, ranking).ranking == ranking
