@@ -41,7 +41,7 @@ spec fn is_obeyed(before: Practice, after: Practice, command: Command, sentences
       is_arrival(before, after, before.current + 1, sentences)
     :back if before.current >= 1 => is_arrival(before, after, before.current - 1, sentences)
     :next | :back => after.current == before.current
-    :contest(typed) => match find_contest(before.contests.value, typed) {
+    :contest(typed) => match lookup.find_contest(before.contests.value, typed) {
       some(index) => is_arrival(before, after, index, sentences)
       none => is_refusal(before, after, sentences)
     }

@@ -2,14 +2,13 @@
 import unicode
 import ./counting { Ballot, Candidate, Rules }
 import ./lines
-import ./names { Name, Separator }
+import ./lookup { Doubt, identify }
+import ./names { Name }
 
 part round_trip
 
 // What was typed at each rank, before any name is looked up.
 pub type Entries = List<List<Text>>
-
-pub type Doubt = no_such_number | no_such_name | several(List<Candidate>)
 
 // An entry that isn't understood, and where it is in its Entries.
 pub data Question { rank_index: Size, position: Size, typed: Text, doubt: Doubt }
@@ -26,8 +25,6 @@ pub fn split(line: Str) -> Entries {
 
   line.split('>').map(rank => split_tie(rank))
 }
-
-pub fn is_number(text: Str) -> Bool { text.size > 0 and text.bytes.all(byte => byte.is_digit()) }
 
 // Two or more digits, which aren't a candidate's number as the program writes it.
 pub spec fn is_pad_line(candidates: [Name], line: [u8]) -> Bool {
@@ -50,7 +47,7 @@ pub fn split_ranking(candidates: [Name], line: Str) -> Entries {
     result == split(line)
   }
 
-  if line.size < 2 or not is_number(line) { return split(line) }
+  if line.size < 2 or not lookup.is_number(line) { return split(line) }
   if line[0] != '0' and line.parse_digits(10) is some(number) and number <= candidates.size {
     proof one_decimal(line)
     return split(line)
@@ -68,85 +65,6 @@ spec fn are_numbers(candidates: [Name], entries: [Text]) -> Bool {
 
 spec fn numbered_marks(entries: [Text]) -> [Int] {
   entries.map(entry => value_of_digits(entry, 10)).filter(number => number > 0)
-}
-
-// Returns the candidate that one entry stands for, or none if it's blank or 0.
-pub fn identify(candidates: [Name], entry: Str) -> Candidate? fails Doubt {
-  spec typed = unicode.trim(entry)
-  spec fragment = Name(typed)
-  spec is_digits = typed.size > 0 and every byte in typed.bytes { byte.is_digit() }
-  spec is_plain = every c in typed.char_list() {
-    Int(c) is not 0..=8 | 0x0a..=0x1f | 0x7f..=0x9f | 0xfffd
-  }
-
-  // A fragment stands for a candidate exactly when it fits that candidate and no other.
-  claim if typed.size > 0 and not is_digits and is_plain {
-    every i in 0..candidates.size {
-      (succeeds and result is some(chosen) and chosen == i + 1)
-        == every j in 0..candidates.size { names.fits(fragment, candidates[j]) == (j == i) }
-    }
-  }
-
-  // What a key such as an arrow sends is never taken for a name, and nor is a garbled letter.
-  claim if succeeds and result is not none and not is_digits { is_plain }
-
-  // Two names with a wrong separator between them are never taken for a name that lacks it.
-  claim if succeeds and result is some(chosen) and not is_digits {
-    every separator: Separator {
-      if names.has_separator(typed, separator) {
-        names.has_separator(candidates[chosen - 1].text, separator)
-      }
-    }
-  }
-
-  // A number means that ballot number, with or without spaces around it, and a blank means nobody.
-  claim if typed.parse_digits(10) is some(number) and number <= candidates.size {
-    succeeds and result == Candidate.of(number)
-  }
-
-  claim if typed.size == 0 { succeeds and result is none }
-
-  // A number that's too high is asked about, and a question offers just those whom the entry fits.
-  claim (fails :no_such_number)
-    == (is_digits and not (typed.parse_digits(10) is some(number) and number <= candidates.size))
-  claim if fails :several(offered) {
-    offered.size > 1
-      and (every candidate in offered { candidate <= candidates.size })
-      and every i in 0..candidates.size {
-        offered.has(i + 1) == names.fits(fragment, candidates[i])
-      }
-  }
-
-  claim if fails :no_such_name and is_plain {
-    every name in candidates { not names.fits(fragment, name) }
-  }
-
-  claim if succeeds {
-    match result {
-      some(chosen) => chosen <= candidates.size
-      none => typed.size == 0 or typed.parse_digits(10) == some(0)
-    }
-  }
-
-  text = unicode.trim(entry)
-  if text.is_empty() { return none }
-
-  if is_number(text) {
-    number = text.parse_digits(10) else fail Doubt.no_such_number
-    if number > candidates.size { fail Doubt.no_such_number }
-    return Candidate.of(number)
-  }
-
-  if lines.has_stray_code(text) { fail Doubt.no_such_name }
-  found = names.matches(candidates, Name(text))
-  if found.is_empty() { fail Doubt.no_such_name }
-  if found.size > 1 {
-    prove names.fits(fragment, candidates[found[0] - 1])
-    prove names.fits(fragment, candidates[found[1] - 1])
-    fail Doubt.several(found)
-  }
-
-  found[0]
 }
 
 pub fn resolve_rank(candidates: [Name], rank_index: Size, entries: [Text]) -> List<Candidate> {

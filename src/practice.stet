@@ -1,12 +1,10 @@
 // A whole ballot, with a conversation for each contest. The voter is in one of them at a time.
-import unicode
 import ./contest { Contest }
 import ./corrections
 import ./counting
 import ./guide
 import ./lines
-import ./names { Name }
-import ./notation
+import ./lookup
 import ./readback
 import ./session { Session }
 
@@ -66,34 +64,6 @@ fn read_command(input: [u8]) -> Command? {
     ["review"] => :review
     else => none
   }
-}
-
-// Titles are looked up just as names are, with a contest's position for its number.
-fn find_contest(contests: [Contest], typed: Str) -> Size? {
-  spec entry = unicode.trim(typed)
-
-  claim if result is some(index) { index < contests.size }
-
-  // A number is a position, whatever the titles are.
-  claim if notation.is_number(entry) {
-    every i in 0..contests.size {
-      (result == some(i)) == (entry.parse_digits(10) == some(i + 1))
-    }
-  }
-
-  // Anything else means a contest exactly when it fits that title and no other.
-  claim if not notation.is_number(entry) {
-    every i in 0..contests.size {
-      (result == some(i))
-        == (entry.size > 0 and not lines.has_stray_code(entry) and every j in 0..contests.size {
-          names.fits(Name(entry), Name(contests[j].title)) == (j == i)
-        })
-    }
-  }
-
-  titles = contests.map(contest => Name(contest.title))
-  number = notation.identify(titles, typed) catch _ { return none }
-  (try number) - 1
 }
 
 fn Practice.go_to(edit self, index: Size) -> List<Text> {
@@ -195,7 +165,7 @@ fn Practice.obey(edit self, command: Command) -> List<Text> {
     :next => ["This is the last contest. Type review to hear the whole ballot."]
     :back if @current > 0 => @go_to(@current - 1)
     :back => ["This is the first contest."]
-    :contest(typed) => match find_contest(@contests.value, typed) {
+    :contest(typed) => match lookup.find_contest(@contests.value, typed) {
       some(index) => @go_to(index)
       none => guide.no_such_contest(@contests.value)
     }

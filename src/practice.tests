@@ -1,3 +1,4 @@
+import unicode
 import ./counting { Rules }
 import ./samples { are_speakable, who }
 

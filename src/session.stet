@@ -6,8 +6,9 @@ import ./counting { Ballot }
 import ./editing { Refusal }
 import ./guide
 import ./lines
+import ./lookup { Doubt }
 import ./names { Name }
-import ./notation { Doubt, Entries, Question }
+import ./notation { Entries, Question }
 import ./readback
 
 part turns
