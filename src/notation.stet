@@ -5,7 +5,7 @@ import ./lines
 import ./lookup { Doubt, identify }
 import ./names { Name }
 
-part round_trip
+part number_pad, round_trip
 
 // What was typed at each rank, before any name is looked up.
 pub type Entries = List<List<Text>>
@@ -170,70 +170,5 @@ pub fn normalized_line(ranking: Ballot) -> Text {
 pub spec fn is_on_roster(candidates: [Name], ballot: [List<Candidate>]) -> Bool {
   every marks in ballot {
     every mark in marks { mark <= candidates.size }
-  }
-}
-
-// Whatever the ballot and the rules, the normalized line is understood without a question, and
-// counts as the same effective ranking.
-pub proof fn normalized_line_reads_back(candidates: [Name], rules: Rules, ballot: Ballot) {
-  require is_on_roster(candidates, ballot)
-
-  spec ranking = counting.count(rules, ballot).ranking
-  claim resolve(candidates, split_ranking(candidates, normalized_line(ranking))) returns again
-    and again == ranking
-    and counting.count(rules, again).ranking == ranking
-
-  ranking_reads_back(candidates, ranking)
-  normalized_line_is_no_pad_line(candidates, ranking)
-}
-
-// The line can't be mistaken for a command, and has no spaces to trim.
-pub proof fn normalized_line_is_numeric(ranking: Ballot) {
-  require every marks in ranking { marks.size > 0 }
-
-  spec line = normalized_line(ranking)
-  claim line.size > 0 and line[0].is_digit() and is_numeric(line)
-
-  prove every marks in ranking {
-    is_numeric(tie_text(marks)) and tie_text(marks).size > 0 and tie_text(marks)[0].is_digit()
-  }
-}
-
-pub spec fn is_numeric(text: [u8]) -> Bool {
-  every byte in text { byte.is_digit() or byte == '>' or byte == '=' }
-}
-
-proof fn digit_is_a_number(entry: Str) {
-  require entry.size == 1, entry[0].is_digit()
-
-  claim unicode.trim(entry) == entry and entry.parse_digits(10) == some(digit_of(entry[0]))
-}
-
-// The line is all digits, and one of them is above `highest`.
-pub spec fn has_high_digit(line: [u8], highest: Int) -> Bool {
-  (every byte in line { byte.is_digit() }) and any byte in line { digit_of(byte) > highest }
-}
-
-// Such a line is no ballot number, and its question is always about a digit that's too high.
-pub proof fn only_high_digits_are_doubted(candidates: [Name], entries: Entries, line: [u8]) {
-  require if is_pad_line(candidates, line) { has_a_rank_for_each(entries, line) }
-
-  claim if line.size >= 2 and has_high_digit(line, candidates.size) {
-    is_pad_line(candidates, line)
-      and resolve(candidates, entries) fails question
-      and digit_of(line[question.rank_index]) > candidates.size
-      and question.doubt is :no_such_number
-  }
-
-  if line.size >= 2 and has_high_digit(line, candidates.size) {
-    prove every i in 0..line.size {
-      if digit_of(line[i]) > candidates.size {
-        identify(candidates, entries[i][0]) fails :no_such_number
-      } else {
-        identify(candidates, entries[i][0]) succeeds
-      }
-    } by {
-      digit_is_a_number(entries[i][0])
-    }
   }
 }

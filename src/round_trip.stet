@@ -1,5 +1,46 @@
-// Lemmas for the proof that a normalized line reads back.
+// Proves that a normalized line reads back. The results that other modules use come first.
 part of notation
+
+// Whatever the ballot and the rules, the normalized line is understood without a question, and
+// counts as the same effective ranking.
+pub proof fn normalized_line_reads_back(candidates: [Name], rules: Rules, ballot: Ballot) {
+  require is_on_roster(candidates, ballot)
+
+  spec ranking = counting.count(rules, ballot).ranking
+  claim resolve(candidates, split_ranking(candidates, normalized_line(ranking))) returns again
+    and again == ranking
+    and counting.count(rules, again).ranking == ranking
+
+  ranking_reads_back(candidates, ranking)
+  normalized_line_is_no_pad_line(candidates, ranking)
+}
+
+pub spec fn is_numeric(text: [u8]) -> Bool {
+  every byte in text { byte.is_digit() or byte == '>' or byte == '=' }
+}
+
+// The line can't be mistaken for a command, and has no spaces to trim.
+pub proof fn normalized_line_is_numeric(ranking: Ballot) {
+  require every marks in ranking { marks.size > 0 }
+
+  spec line = normalized_line(ranking)
+  claim line.size > 0 and line[0].is_digit() and is_numeric(line)
+
+  prove every marks in ranking {
+    is_numeric(tie_text(marks)) and tie_text(marks).size > 0 and tie_text(marks)[0].is_digit()
+  }
+}
+
+pub proof fn tidying_keeps_a_numeric_line(line: Str) {
+  require is_numeric(line)
+
+  claim lines.tidy(line) == line
+
+  numeric_characters(line)
+  prove unicode.trim(line) == line
+  unicode.utf8_round_trips_text(line)
+  unicode.utf8_round_trips_text(lines.tidy(line))
+}
 
 spec fn tie_text(marks: [Candidate]) -> [u8] { marks.map(mark => decimal(mark)).join("=") }
 
@@ -76,15 +117,4 @@ proof fn numeric_characters(text: [u8]) {
   claim every code in utf8_chars(text) { '0' <= code <= '>' }
 
   if text.size > 0 { numeric_characters(text[1..]) }
-}
-
-pub proof fn tidying_keeps_a_numeric_line(line: Str) {
-  require is_numeric(line)
-
-  claim lines.tidy(line) == line
-
-  numeric_characters(line)
-  prove unicode.trim(line) == line
-  unicode.utf8_round_trips_text(line)
-  unicode.utf8_round_trips_text(lines.tidy(line))
 }
