@@ -2,39 +2,40 @@
 import ./contest { Contest }
 import ./corrections { Verb }
 import ./counting { GapRule, RepeatRule, Rules, TieRule }
+import ./election { Election }
 
 pub const how_to_rank =
   "Type names or ballot numbers, best first, with a greater-than sign between them."
 
 pub const practice_is_over = "Practice is over. No vote was cast."
 
-pub fn greeting(contest: Contest) -> List<Text> {
-  [
-    "This is a practice ballot for {contest.title}.",
-    how_to_rank,
-    "Type list for the candidates, help for more, or done to finish.",
-  ]
-}
+pub fn greeting(election: Election) -> List<Text> {
+  if not election.has_several_contests() {
+    return [
+      "This is a practice ballot for {election.contests[0].title}.",
+      how_to_rank,
+      "Type list for the candidates, help for more, or done to finish.",
+    ]
+  }
 
-pub fn ballot_greeting(contests: [Contest]) -> List<Text> {
   [
-    "This is a practice ballot with {contests.size.with_noun("contest")}.",
+    "This is a practice ballot with {election.contests.size.with_noun("contest")}.",
     how_to_rank,
     "Type list for the candidates, next for the next contest, help for more, or done to finish.",
-    heading(contests, 0),
+    heading(election, 0),
   ]
 }
 
-pub fn heading(contests: [Contest], index: Size) -> Text {
-  "Contest {index + 1} of {contests.size} is {contests[index].title}."
+pub fn heading(election: Election, index: Size) -> Text {
+  "Contest {index + 1} of {election.contests.size} is {election.contests[index].title}."
 }
 
-pub fn no_such_contest(contests: [Contest]) -> List<Text> {
+pub fn no_such_contest(election: Election) -> List<Text> {
   var sentences: List<Text> = [
     "Nothing changed.",
     "To go to a contest, type a line like: contest 2.",
   ]
-  for index in 0..contests.size { sentences.push(heading(contests, index)) }
+  for index in 0..election.contests.size { sentences.push(heading(election, index)) }
   sentences
 }
 
@@ -78,7 +79,7 @@ pub fn changed_rules(earlier: Rules, now: Rules) -> List<Text> {
   sentences
 }
 
-pub fn help(can_move: Bool = false) -> List<Text> {
+pub fn help(election: Election) -> List<Text> {
   var sentences: List<Text> = [
     how_to_rank,
     "The start of a first or last name is enough.",
@@ -90,7 +91,7 @@ pub fn help(can_move: Bool = false) -> List<Text> {
   for verb in Verb.all { sentences.push(verb.usage) }
   sentences.push("Type read to hear your ranking again, or undo to take back your last change.")
   sentences.push("Type list for the candidates, rules for this contest's rules, or done to finish.")
-  if can_move {
+  if election.has_several_contests() {
     sentences.push(
       "Type next, back or a line like contest 2 to move, or review to hear the whole ballot."
     )

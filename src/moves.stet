@@ -17,11 +17,11 @@ spec fn spoken_heading(contests: [Contest], index: Int) -> [u8] {
 spec fn is_arrival(before: Practice, after: Practice, index: Int, sentences: [Text]) -> Bool {
   after.current == index and {
     changes = guide.changed_rules(
-      before.sessions[before.current].contest.rules,
-      after.sessions[index].contest.rules,
+      before.sessions[before.current].contest().rules,
+      after.sessions[index].contest().rules,
     )
     sentences.size > changes.size
-      and sentences[0] == spoken_heading(after.contests.value, index)
+      and sentences[0] == spoken_heading(after.election().contests, index)
       and sentences[1..changes.size + 1] == changes
       and session.tells_state(after.sessions[index], sentences[changes.size + 1..])
   }
@@ -41,7 +41,7 @@ spec fn is_obeyed(before: Practice, after: Practice, command: Command, sentences
       is_arrival(before, after, before.current + 1, sentences)
     :back if before.current >= 1 => is_arrival(before, after, before.current - 1, sentences)
     :next | :back => after.current == before.current
-    :contest(typed) => match lookup.find_contest(before.contests.value, typed) {
+    :contest(typed) => match lookup.find_contest(before.election().contests, typed) {
       some(index) => is_arrival(before, after, index, sentences)
       none => is_refusal(before, after, sentences)
     }

@@ -2,6 +2,7 @@
 import ./contest { Contest }
 import ./corrections
 import ./counting
+import ./election { Election }
 import ./guide
 import ./lines
 import ./lookup
@@ -16,40 +17,38 @@ type Command = next | back | contest(typed: Text) | review
 const no_ranking = "You have no ranking for this contest."
 
 pub type Practice {
-  contests: Frozen<List<Contest>>,  // in ballot order
-  sessions: List<Session>,          // one for each contest
+  sessions: List<Session>,  // one for each contest, in ballot order
   current: Size = 0,
 }
   claim @current < @sessions.size
-    and @sessions.size == @contests.value.size
+    and @sessions.size == @sessions[0].election.contests.size
     and every i in 0..@sessions.size {
-      @sessions[i].contest == @contests.value[i] and @sessions[i].contests == @contests
+      @sessions[i].index == i and @sessions[i].election == @sessions[0].election
     }
 
   // No question is left behind, so the current contest decides the exit code.
   claim every i in 0..@sessions.size {
     if @sessions[i].has_open_question() { i == @current }
   }
-  claim every method { @contests == old @contests }
+  claim every method { @election() == old @election() }
 
 pub fn Practice.new(take contests: List<Contest>) -> Practice {
   require contests.size > 0
 
-  claim result.contests.value == old contests and result.current == 0
+  claim result.election().contests == old contests and result.current == 0
   claim every session in result.sessions { session.ballot() is none }
 
-  shared = Frozen.of(contests)
-  sessions = shared.value.map(contest => Session(contest, shared))
-  Practice { contests: shared, sessions }
+  shared = Frozen.of(Election { contests })
+  Practice { sessions: List.filled_by(shared.contests.size, index => Session(shared, index)) }
 }
+
+fn Practice.election(self) -> read Election { @sessions[0].election.value }
 
 pub fn Practice.is_over(self) -> Bool { @sessions[@current].is_over }
 
 pub fn Practice.has_open_question(self) -> Bool { @sessions[@current].has_open_question() }
 
-pub fn Practice.greeting(self) -> List<Text> {
-  if @sessions.size == 1 { @sessions[0].greeting() } else { guide.ballot_greeting(@contests.value) }
-}
+pub fn Practice.greeting(self) -> List<Text> { guide.greeting(@election()) }
 
 fn read_command(input: [u8]) -> Command? {
   // A normalized line starts with a digit, and must never be taken for a command.
@@ -71,9 +70,9 @@ fn Practice.go_to(edit self, index: Size) -> List<Text> {
 
   claim @sessions == old @sessions and is_arrival(old self, self, index, result)
 
-  var sentences: List<Text> = [guide.heading(@contests.value, index)]
+  var sentences: List<Text> = [guide.heading(@election(), index)]
   sentences.append(
-    guide.changed_rules(@contests.value[@current].rules, @contests.value[index].rules)
+    guide.changed_rules(@sessions[@current].contest().rules, @sessions[index].contest().rules)
   )
   sentences.append(@sessions[index].status())
   @current = index
@@ -83,16 +82,16 @@ fn Practice.go_to(edit self, index: Size) -> List<Text> {
 fn Practice.review_of(self, index: Size) -> List<Text> {
   require index < @sessions.size
 
-  claim result.size > 0 and result[0] == spoken_heading(@contests.value, index)
+  claim result.size > 0 and result[0] == spoken_heading(@election().contests, index)
   claim match @sessions[index].ballot() {
     some(_) =>
       @sessions[index].has_open_question() or session.tells_state(@sessions[index], result[1..])
     none => result.size == 2 and result[1] == "You have no ranking for this contest."
   }
 
-  var sentences: List<Text> = [guide.heading(@contests.value, index)]
+  var sentences: List<Text> = [guide.heading(@election(), index)]
   match @sessions[index].ballot() {
-    some(ballot) => sentences.append(readback.read_back(@contests.value[index], ballot))
+    some(ballot) => sentences.append(readback.read_back(@sessions[index].contest(), ballot))
     none => sentences.push(no_ranking)
   }
 
@@ -105,8 +104,8 @@ fn Practice.shortfall(self, index: Size) -> Text? {
 
   spec session = @sessions[index]
   spec typed = session.ballot() else []
-  spec counted = counting.count(session.contest.rules, typed).ranking.sum(choice => choice.size)
-  spec label = "Contest " + decimal(index + 1) + ", " + session.contest.title.bytes
+  spec counted = counting.count(session.contest().rules, typed).ranking.sum(choice => choice.size)
+  spec label = "Contest " + decimal(index + 1) + ", " + session.contest().title.bytes
 
   claim match result {
     some(sentence) if counted == 0 => sentence == label + ", would be blank."
@@ -115,7 +114,7 @@ fn Practice.shortfall(self, index: Size) -> Text? {
     none => counted > 0 and counted == typed.sum(marks => marks.size)
   }
 
-  contest = @contests.value[index]
+  contest = @sessions[index].contest()
   count = counting.count(contest.rules, @sessions[index].ballot() else [])
   proof readback.outcomes_add_up(count.outcomes, typed)
   proof readback.choices_match_outcomes(count.outcomes)
@@ -140,7 +139,7 @@ fn Practice.review(self) -> List<Text> {
       == "You are in contest "
         + decimal(@current + 1)
         + ", "
-        + @contests.value[@current].title.bytes
+        + @sessions[@current].contest().title.bytes
         + "."
 
   var sentences = List<Text>(), summary = List<Text>()
@@ -151,7 +150,7 @@ fn Practice.review(self) -> List<Text> {
 
   if summary.is_empty() { summary.push("Every contest would count in full.") }
   sentences.append(summary)
-  sentences.push("You are in contest {@current + 1}, {@contests.value[@current].title}.")
+  sentences.push("You are in contest {@current + 1}, {@sessions[@current].contest().title}.")
   sentences
 }
 
@@ -165,9 +164,9 @@ fn Practice.obey(edit self, command: Command) -> List<Text> {
     :next => ["This is the last contest. Type review to hear the whole ballot."]
     :back if @current > 0 => @go_to(@current - 1)
     :back => ["This is the first contest."]
-    :contest(typed) => match lookup.find_contest(@contests.value, typed) {
+    :contest(typed) => match lookup.find_contest(@election().contests, typed) {
       some(index) => @go_to(index)
-      none => guide.no_such_contest(@contests.value)
+      none => guide.no_such_contest(@election())
     }
     :review => @review()
   }
@@ -194,9 +193,12 @@ pub fn Practice.respond(edit self, input: [u8]) -> List<Text> {
   claim @current == here
     or (@sessions == old @sessions
       and result.size > 0
-      and result[0] == spoken_heading(@contests.value, @current))
+      and result[0] == spoken_heading(@election().contests, @current))
 
-  if @sessions.size > 1 and read_command(input) is some(command) { return @obey(command) }
+  if @election().has_several_contests() and read_command(input) is some(command) {
+    return @obey(command)
+  }
+
   @sessions[@current].respond(input)
 }
 
@@ -205,16 +207,16 @@ pub fn Practice.farewell(self) -> List<Text> {
     result == @sessions[0].farewell()
   } else {
     result.size == 2 * @sessions.size + 1 and every i in 0..@sessions.size {
-      result[2 * i + 1] == spoken_heading(@contests.value, i)
+      result[2 * i + 1] == spoken_heading(@election().contests, i)
         and result[2 * i + 2] == (@sessions[i].closing_sentence() else no_ranking)
     }
   }
 
-  if @sessions.size == 1 { return @sessions[0].farewell() }
+  if not @election().has_several_contests() { return @sessions[0].farewell() }
 
   var sentences: List<Text> = [guide.practice_is_over]
   for index, session in @sessions {
-    sentences.push(guide.heading(@contests.value, index))
+    sentences.push(guide.heading(@election(), index))
     sentences.push(session.closing_sentence() else no_ranking)
   }
 

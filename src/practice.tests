@@ -230,13 +230,13 @@ test "apart from hints, each contest goes as it would alone" (
   rules: [Rules; 3],
   steps: List<Step>,
 ) {
-  var contests = ballot().contests.into_owned()
+  var contests = copy ballot().election().contests
   for at in 0..3 { contests[at].rules = rules[at] }
 
   var practice = Practice(contests)
   var model = Model {
     titles: contests.map(contest => contest.title),
-    alone: contests.map(contest => Session(contest)),
+    alone: contests.map(contest => session.alone(contest)),
   }
 
   for step in steps {

@@ -4,6 +4,7 @@ import ./contest { Contest }
 import ./corrections { Misuse, Verb }
 import ./counting { Ballot }
 import ./editing { Refusal }
+import ./election { Election }
 import ./guide
 import ./lines
 import ./lookup { Doubt }
@@ -19,34 +20,34 @@ data Pending { entries: Entries, question: Question }
 type Request = read | undo | list | rules | help | done | quit
 
 pub type Session {
-  pub readonly contest: Contest,
-  // all that are on the ballot, for hints about the wrong one
-  pub readonly contests: Frozen<List<Contest>>,
-  history: List<Ballot> = [],  // the last one is the current ballot
+  pub readonly election: Frozen<Election>,  // shared by the sessions of all its contests
+  pub readonly index: Size,                 // of this session's contest
+  history: List<Ballot> = [],               // the last one is the current ballot
   pending: Pending? = none,
   pub readonly is_over: Bool = false,
 }
   // However a ballot was made, it has only the contest's candidates.
-  claim every ballot in @history { notation.is_on_roster(@contest.candidates, ballot) }
+  claim @index < @election.contests.size and every ballot in @history {
+    notation.is_on_roster(@election.contests[@index].candidates, ballot)
+  }
   claim if @pending is some(pending) {
     pending.question.rank_index < pending.entries.size
       and pending.question.position < pending.entries[pending.question.rank_index].size
   }
-  claim every method { @contest == old @contest and @contests == old @contests }
+  claim every method { @election == old @election and @index == old @index }
 
-pub fn Session.new(
-  take contest: Contest,
-  take contests: Frozen<List<Contest>> = Frozen.of([]),
-) -> Session {
-  Session { contest, contests }
+pub fn Session.new(take election: Frozen<Election>, index: Size) -> Session {
+  require index < election.contests.size
+
+  Session { election, index }
 }
+
+pub fn Session.contest(self) -> read Contest { @election.contests[@index] }
 
 pub fn Session.has_open_question(self) -> Bool { @pending is not none }
 
 // The ballot as it was typed, if there is one.
 pub fn Session.ballot(self) -> read Ballot? { @history.last() }
-
-pub fn Session.greeting(self) -> List<Text> { guide.greeting(@contest) }
 
 fn explain_doubt(contest: Contest, typed: Str, doubt: Doubt) -> Text {
   quoted = "\"{printf.replace_control_chars(typed)}\""
@@ -60,23 +61,23 @@ fn explain_doubt(contest: Contest, typed: Str, doubt: Doubt) -> Text {
 }
 
 // An entry that fits nobody here may have been meant for another contest.
-fn wrong_contest_hints(contests: [Contest], question: Question) -> List<Text> {
+fn wrong_contest_hints(election: Election, question: Question) -> List<Text> {
   claim result
-    == if contests.size > 1
+    == if election.contests.size > 1
         and question.doubt is :no_such_name
         and not lines.has_stray_code(question.typed) {
-          spoken_hints(contests, Name(question.typed))
+          spoken_hints(election.contests, Name(question.typed))
         } else {
           []
         }
 
-  if contests.size < 2 or question.doubt is not :no_such_name { return [] }
+  if not election.has_several_contests() or question.doubt is not :no_such_name { return [] }
   if lines.has_stray_code(question.typed) { return [] }
 
   fragment = Name(question.typed)
   var sentences = List<Text>()
-  for index, contest in contests {
-    invariant sentences == spoken_hints(contests[..index], fragment)
+  for index, contest in election.contests {
+    invariant sentences == spoken_hints(election.contests[..index], fragment)
 
     if names.fits_anyone(contest.candidates, fragment) {
       sentences.push("That fits a candidate in contest {index + 1}, {contest.title}.")
@@ -86,12 +87,12 @@ fn wrong_contest_hints(contests: [Contest], question: Question) -> List<Text> {
   sentences
 }
 
-fn ask(contest: Contest, contests: [Contest], question: Question) -> List<Text> {
+fn ask(contest: Contest, election: Election, question: Question) -> List<Text> {
   var sentences: List<Text> = [
     "At rank {question.rank_index + 1}, {explain_doubt(contest, question.typed, question.doubt)}",
   ]
 
-  sentences.append(wrong_contest_hints(contests, question))
+  sentences.append(wrong_contest_hints(election, question))
   sentences.push(
     "Who do you mean? Type a ballot number or a name, 0 for nobody, or undo to cancel."
   )
@@ -110,9 +111,9 @@ fn explain_refusal(contest: Contest, refusal: Refusal) -> Text {
 pub fn Session.status(self) -> List<Text> {
   claim tells_state(self, result)
 
-  if @pending is some(pending) { return ask(@contest, @contests.value, pending.question) }
+  if @pending is some(pending) { return ask(@contest(), @election.value, pending.question) }
   ballot = @history.last() else return ["You have no ranking yet.", guide.how_to_rank]
-  readback.read_back(@contest, ballot)
+  readback.read_back(@contest(), ballot)
 }
 
 // The reply to a line that has to wait until the open question is answered.
@@ -124,7 +125,7 @@ pub fn Session.insist_on_answer(self) -> List<Text> {
 
 // A step that changes nothing isn't kept, so that undo always takes something back.
 fn Session.adopt(edit self, take ballot: Ballot) -> List<Text> {
-  proved require notation.is_on_roster(@contest.candidates, ballot)
+  proved require notation.is_on_roster(@contest().candidates, ballot)
 
   claim is_adopted(old self, self, old ballot) and tells_state(self, result)
 
@@ -148,9 +149,9 @@ fn Session.serve(edit self, request: Request) -> List<Text> {
   match request {
     :read => @status()
     :undo => @undo()
-    :list => guide.candidates(@contest)
-    :rules => guide.rules(@contest.rules)
-    :help => guide.help(can_move: @contests.value.size > 1)
+    :list => guide.candidates(@contest())
+    :rules => guide.rules(@contest().rules)
+    :help => guide.help(@election.value)
     :done | :quit => {
       @is_over = true
       []
@@ -161,7 +162,7 @@ fn Session.serve(edit self, request: Request) -> List<Text> {
 fn Session.enter(edit self, entries: Entries) -> List<Text> {
   claim is_entered(old self, self, entries) and tells_state(self, result)
 
-  ballot = notation.resolve(@contest.candidates, entries) catch question {
+  ballot = notation.resolve(@contest().candidates, entries) catch question {
     @pending = Pending { entries, question }
     return @status()
   }
@@ -176,18 +177,21 @@ fn Session.correct(edit self, verb: Verb, words: [Text]) -> List<Text> {
   if @has_open_question() { return @insist_on_answer() }
 
   current = @history.last() else []
-  ballot = editing.corrected(current, corrections.parse(@contest.candidates, verb, words)) catch e {
+  ballot = editing.corrected(
+    current,
+    corrections.parse(@contest().candidates, verb, words),
+  ) catch e {
     var sentences: List<Text> = [
       "Nothing changed.",
       match e {
         Misuse(_) => "{verb.usage}"
-        Question(question) => explain_doubt(@contest, question.typed, question.doubt)
-        Refusal(refusal) => explain_refusal(@contest, refusal)
+        Question(question) => explain_doubt(@contest(), question.typed, question.doubt)
+        Refusal(refusal) => explain_refusal(@contest(), refusal)
       },
     ]
 
     if e is Question(question) {
-      sentences.append(wrong_contest_hints(@contests.value, question))
+      sentences.append(wrong_contest_hints(@election.value, question))
       if question.doubt is :several(_) {
         sentences.push(
           "Type the whole correction again, with a ballot number in place of that name. A number alone would start a new ranking."
@@ -220,8 +224,8 @@ fn Session.enter_or_answer(edit self, line: Str) -> List<Text> {
     return @enter(answered)
   }
 
-  entries = notation.split_ranking(@contest.candidates, line)
-  proof notation.only_high_digits_are_doubted(@contest.candidates, entries, line)
+  entries = notation.split_ranking(@contest().candidates, line)
+  proof notation.only_high_digits_are_doubted(@contest().candidates, entries, line)
   @enter(entries)
 }
 
@@ -253,7 +257,7 @@ pub fn Session.closing_sentence(self) -> Text? {
   claim if @pending is not none {
     result is some(sentence) and not sentence.starts_with("Normalized line")
   } else if @history.last() is some(ballot) {
-    result == some(readback.normalized_sentence(counting.count(@contest.rules, ballot).ranking))
+    result == some(readback.normalized_sentence(counting.count(@contest().rules, ballot).ranking))
   } else {
     result is none
   }
@@ -262,14 +266,14 @@ pub fn Session.closing_sentence(self) -> Text? {
     return "Your last ranking was not understood, so there is no normalized line."
   }
 
-  readback.normalized_sentence(counting.count(@contest.rules, try @history.last()).ranking)
+  readback.normalized_sentence(counting.count(@contest().rules, try @history.last()).ranking)
 }
 
 pub fn Session.farewell(self) -> List<Text> {
   claim result.size > 0
   claim if @pending is none and @history.last() is some(ballot) {
     result[result.size - 1]
-      == readback.normalized_sentence(counting.count(@contest.rules, ballot).ranking)
+      == readback.normalized_sentence(counting.count(@contest().rules, ballot).ranking)
   } else {
     every sentence in result { not sentence.starts_with("Normalized line") }
   }

@@ -1,9 +1,14 @@
 import ./counting { Candidate, GapRule, RankLimit, RepeatRule, Rules, TieRule }
 import ./samples { are_speakable, is_speakable, lenient, mayor_under, who }
 
+// The session that the program has when it's given one file.
+pub fn alone(take contest: Contest) -> Session {
+  Session(Frozen.of(Election { contests: [contest] }), 0)
+}
+
 // Types each line, and returns the reply to the last one.
 fn reply(lines: [Str]) -> List<Text> {
-  var session = Session(mayor_under(lenient)), sentences = List<Text>()
+  var session = alone(mayor_under(lenient)), sentences = List<Text>()
   for line in lines { sentences = session.respond(line) }
   sentences
 }
@@ -24,7 +29,7 @@ test "a ranking with the wrong separator gets a hint" {
 
 test "a correction with a wrong separator is refused, with the hint" {
   entry = "lee{each(",", ";", "/", "<")}kim"
-  var session = Session(contest.parse(samples.board_file))
+  var session = alone(contest.parse(samples.board_file))
   _ = session.respond("5>4")
   line = each(
     "add {entry}",
@@ -86,7 +91,7 @@ test "a line of digits goes just as it would with greater-than signs" (
   answers: List<Digit>,
 ) {
   digits = first.map(digit => "{digit}") + rest.map(digit => "{digit}")
-  var pad = Session(samples.crowd(max(size, 1), rules)), signs = copy pad
+  var pad = alone(samples.crowd(max(size, 1), rules)), signs = copy pad
   expect pad.respond(digits.join("")) == signs.respond(digits.join(">"))
   for line in answers.map(answer => "{answer}") + ["undo", "undo"] {
     expect pad.respond(line) == signs.respond(line)
@@ -100,7 +105,7 @@ test "a line of digits may have spaces at its ends, and be too long for a number
 
 test "each digit that's too high is asked about, even where it wouldn't count" {
   var session =
-    Session(mayor_under(Rules { ties: :stop, gaps: :stop, repeats: :stop, rank_limit: 2 }))
+    alone(mayor_under(Rules { ties: :stop, gaps: :stop, repeats: :stop, rank_limit: 2 }))
   expect session.respond("10669")[0].starts_with("At rank 3, \"6\" is not a ballot number.")
   expect session.respond("2")[0].starts_with("At rank 4, \"6\" is not a ballot number.")
   expect session.respond("0")[0].starts_with("At rank 5, \"9\" is not a ballot number.")
@@ -118,7 +123,7 @@ test "digits in a row are one number in an answer, or beside anything else" {
 
 test "each ballot number's normalized line reads back, however many digits it has" {
   size = each(9, 10, 12, 120)
-  var session = Session(samples.crowd(size))
+  var session = alone(samples.crowd(size))
   for number in 1..=size {
     heard = session.respond("{number}>")
     expect heard.last_items(1) == ["Normalized line: {number}"]
@@ -129,7 +134,7 @@ test "each ballot number's normalized line reads back, however many digits it ha
 test "with twelve candidates, digits that are no normalized line are a rank each" {
   (digits, signs) =
     each(("13", "1>3"), ("21", "2>1"), ("012", "0>1>2"), ("120", "1>2"), ("03", ">3"))
-  var session = Session(samples.crowd(12))
+  var session = alone(samples.crowd(12))
   expect session.respond(digits) == session.respond(signs)
 }
 
@@ -161,11 +166,11 @@ test "list, help and rules tell of the contest in the file, under every set of r
     ("stop", "Counting stops at a rank that repeats a candidate. Nobody in it or after it counts."),
   )
   file = "contest: Chair\nties: {ties}\nskipped ranks: {gaps}\nrepeats: {repeats}\nranks: 1\n"
-  var session = Session(contest.parse(file + "candidate: Ann\n"))
+  var session = alone(contest.parse(file + "candidate: Ann\n"))
 
   expect session.respond("rules") == ["You may use up to 1 rank.", on_ties, on_gaps, on_repeats]
   expect session.respond("list") == ["This contest has 1 candidate.", "Number 1 is Ann."]
-  expect session.respond("help") == guide.help()
+  expect session.respond("help") == guide.help(session.election.value)
 }
 
 test "undo goes back one change at a time" {
@@ -229,7 +234,7 @@ test "any conversation is plain text, and a refusal changes nothing" (
   rules: Rules,
   lines: List<(Opening, Ending)>,
 ) {
-  var session = Session(mayor_under(rules))
+  var session = alone(mayor_under(rules))
   for (opening, ending) in lines {
     before = (copy session.history, copy session.pending)
     sentences = session.respond(openings[opening] + endings[ending])
@@ -240,7 +245,7 @@ test "any conversation is plain text, and a refusal changes nothing" (
 
     // The normalized line is a fixed point, in a new session too.
     if sentences.last() is some(last) and last.strip_prefix("Normalized line: ") is some(line) {
-      var fresh = Session(mayor_under(rules))
+      var fresh = alone(mayor_under(rules))
       again = fresh.respond(line)
       expect again[again.size - 1] == last
         and not again.any(sentence => sentence.contains("would not"))
@@ -254,7 +259,7 @@ type FewLines = List<(Opening, Ending)> where it.size <= 4
 
 test "a reply that offers candidates ends by saying what a number would do" (earlier: FewLines) {
   set_time_limit(120s)
-  var before = Session(mayor_under(lenient))
+  var before = alone(mayor_under(lenient))
   for (opening, ending) in earlier { _ = before.respond(openings[opening] + endings[ending]) }
 
   for opening in openings {
@@ -275,7 +280,7 @@ test "a reply that offers candidates ends by saying what a number would do" (ear
 fn check_speakable(title: Str, name: Str, typed: Str) {
   file = "contest: {title}\nties: allow\nskipped ranks: stop\nrepeats: ignore\n"
     + "candidate: Ann {name}\ncandidate: Ann {name}\ncandidate: {name} Bo\n"
-  var session = Session(contest.parse(file) catch problem {
+  var session = alone(contest.parse(file) catch problem {
     expect is_speakable(problem.message())
     return
   })
@@ -295,7 +300,7 @@ fn check_speakable(title: Str, name: Str, typed: Str) {
   lines.append(Request.all.map(request => "{request.name}"))
   lines.append(Verb.all.map(verb => "{verb.name}"))
 
-  expect are_speakable(session.greeting())
+  expect are_speakable(guide.greeting(session.election.value))
   for line in lines {
     expect are_speakable(session.respond(line)) and are_speakable(session.farewell())
   }
@@ -332,7 +337,7 @@ test "the guide is plain text under every set of rules" {
     rank_limit: RankLimit.of(each(0, 1, 5)),
   }
 
-  var session = Session(mayor_under(rules))
+  var session = alone(mayor_under(rules))
   for request in Request.all { expect are_speakable(session.respond(request.name)) }
 }
 
@@ -350,7 +355,7 @@ test "an arrow key isn't taken for the start of a name" {
 }
 
 test "a line that isn't UTF-8 is refused" {
-  var session = Session(mayor_under(lenient))
+  var session = alone(mayor_under(lenient))
   expect session.respond(['m', 0xfc]) == ["That line is not UTF-8 text. Nothing changed."]
 }
 
@@ -446,7 +451,7 @@ fn Model.take_step(edit self, step: Step) {
 
 test "answers, corrections and undo leave what the model does" (rules: Rules, steps: List<Step>) {
   contest = mayor_under(rules)
-  var session = Session(contest), model = Model {}
+  var session = alone(contest), model = Model {}
   for step in steps {
     said = session.respond(typed_for(step))
     expect (said[0] == tie_notice) == (step is :tie(_, _) and model.unclear is not none)

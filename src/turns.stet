@@ -18,10 +18,10 @@ spec fn is_adopted(before: Session, after: Session, ballot: Ballot) -> Bool {
 // Either every entry is understood, or there's a question and no new ballot.
 spec fn is_entered(before: Session, after: Session, entries: Entries) -> Bool {
   match after.pending {
-    none => notation.resolve(before.contest.candidates, entries) returns ballot
+    none => notation.resolve(before.contest().candidates, entries) returns ballot
       and is_adopted(before, after, ballot)
     some(pending) => pending.entries == entries
-      and notation.resolve(before.contest.candidates, entries) fails question
+      and notation.resolve(before.contest().candidates, entries) fails question
       and pending.question == question
       and after.history == before.history
   }
@@ -41,14 +41,14 @@ spec fn is_ranked_or_answered(before: Session, after: Session, line: Str) -> Boo
       entries == with_answer(pending, line) and is_entered(before, after, entries)
     }
   } else {
-    is_entered(before, after, notation.split_ranking(before.contest.candidates, line))
+    is_entered(before, after, notation.split_ranking(before.contest().candidates, line))
   }
 }
 
 // If a line of digits has one above the highest ballot number, there's no new ballot. The voter is
 // asked about such a digit at its rank, and every digit is kept.
 spec fn asks_about_high_digit(before: Session, after: Session, line: Str) -> Bool {
-  highest = before.contest.candidates.size
+  highest = before.contest().candidates.size
   if before.pending is none and line.size >= 2 and notation.has_high_digit(line, highest) {
     after.history == before.history
       and after.pending is some(pending)
@@ -81,9 +81,9 @@ spec fn spoken_hints(contests: [Contest], fragment: Name) -> [[u8]] {
 // The voter hears the open question, or else the readback of the current ballot.
 pub spec fn tells_state(session: Session, sentences: [Text]) -> Bool {
   if session.pending is some(pending) {
-    sentences == ask(session.contest, session.contests.value, pending.question)
+    sentences == ask(session.contest(), session.election.value, pending.question)
   } else if session.history.last() is some(ballot) {
-    sentences == readback.read_back(session.contest, ballot)
+    sentences == readback.read_back(session.contest(), ballot)
   } else {
     sentences.size == 2 and sentences[0] == "You have no ranking yet."
   }
@@ -114,7 +114,7 @@ spec fn warns_of_no_question(
   sentences: [Text],
 ) -> Bool {
   if before.pending is none
-      and corrections.parse(before.contest.candidates, verb, words) fails Question {
+      and corrections.parse(before.contest().candidates, verb, words) fails Question {
         doubt: :several(_),
         ..,
       } {
@@ -132,7 +132,7 @@ spec fn is_corrected(
   sentences: [Text],
 ) -> Bool {
   if before.pending is none
-      and corrections.parse(before.contest.candidates, verb, words) returns correction
+      and corrections.parse(before.contest().candidates, verb, words) returns correction
       and editing.corrected(before.history.last() else [], correction) returns ballot {
     is_adopted(before, after, ballot) and tells_state(after, sentences)
   } else {
@@ -174,18 +174,18 @@ pub proof fn typed_back_line_reads_the_same(
   after: Session,
   sentences: [Text],
 ) {
-  spec ranking = counting.count(earlier.contest.rules, ballot).ranking
+  spec ranking = counting.count(earlier.contest().rules, ballot).ranking
   spec line = notation.normalized_line(ranking)
 
-  require earlier.history.has(ballot), before.contest == earlier.contest
+  require earlier.history.has(ballot), before.contest() == earlier.contest()
   require before.pending is none or line.has('>') or line.has('=')
   require is_turn(before, after, lines.tidy(line), sentences)
 
   claim after.pending is none and after.history.last() == some(ranking)
-  claim counting.count(before.contest.rules, ranking).ranking == ranking
+  claim counting.count(before.contest().rules, ranking).ranking == ranking
   claim tells_of_line(before, after, line, sentences)
 
-  notation.normalized_line_reads_back(earlier.contest.candidates, earlier.contest.rules, ballot)
+  notation.normalized_line_reads_back(earlier.contest().candidates, earlier.contest().rules, ballot)
   notation.normalized_line_is_numeric(ranking)
   notation.tidying_keeps_a_numeric_line(line)
 }
