@@ -6,13 +6,7 @@ import ./editing { Correction }
 import ./names { Name }
 import ./notation { Question }
 
-pub table Verb | usage: Str {
-  add          | "To add a last choice, type a line like: add 3."
-  remove       | "To remove a candidate, type a line like: remove 3. For a whole rank: remove rank 2."
-  put          | "To move or insert a candidate, type a line like: put 3 at rank 1."
-  swap         | "To swap two candidates, type a line like: swap 3 and 1."
-  change       | "To replace a candidate, type a line like: change 3 to 1. For a whole rank: change rank 2 to 1."
-}
+pub type Verb = add | remove | put | swap | change
 
 // The words don't have the verb's form.
 pub data Misuse {}

@@ -14,8 +14,6 @@ part moves
 // The commands that are about the whole ballot.
 type Command = next | back | contest(typed: Text) | review
 
-const no_ranking = "You have no ranking for this contest."
-
 pub type Practice {
   sessions: List<Session>,  // one for each contest, in ballot order
   current: Size = 0,
@@ -92,7 +90,7 @@ fn Practice.review_of(self, index: Size) -> List<Text> {
   var sentences: List<Text> = [guide.heading(@election(), index)]
   match @sessions[index].ballot() {
     some(ballot) => sentences.append(readback.read_back(@sessions[index].contest(), ballot))
-    none => sentences.push(no_ranking)
+    none => sentences.push(guide.no_ranking_here)
   }
 
   sentences
@@ -114,16 +112,12 @@ fn Practice.shortfall(self, index: Size) -> Text? {
     none => counted > 0 and counted == typed.sum(marks => marks.size)
   }
 
-  contest = @sessions[index].contest()
-  count = counting.count(contest.rules, @sessions[index].ballot() else [])
+  count = counting.count(@sessions[index].contest().rules, @sessions[index].ballot() else [])
   proof readback.outcomes_add_up(count.outcomes, typed)
   proof readback.choices_match_outcomes(count.outcomes)
-  if count.ranking.is_empty() {
-    return "Contest {index + 1}, {contest.title}, would be blank."
-  }
-
+  if count.ranking.is_empty() { return guide.would_be_blank(@election(), index) }
   if count.outcomes.all(outcome => outcome.uncounted.is_empty()) { return none }
-  "Contest {index + 1}, {contest.title}, would not count in full."
+  guide.would_not_count_in_full(@election(), index)
 }
 
 fn Practice.review(self) -> List<Text> {
@@ -148,9 +142,9 @@ fn Practice.review(self) -> List<Text> {
     if @shortfall(index) is some(sentence) { summary.push(sentence) }
   }
 
-  if summary.is_empty() { summary.push("Every contest would count in full.") }
+  if summary.is_empty() { summary.push(guide.all_count_in_full) }
   sentences.append(summary)
-  sentences.push("You are in contest {@current + 1}, {@sessions[@current].contest().title}.")
+  sentences.push(guide.where_you_are(@election(), @current))
   sentences
 }
 
@@ -161,9 +155,9 @@ fn Practice.obey(edit self, command: Command) -> List<Text> {
 
   match command {
     :next if @current + 1 < @sessions.size => @go_to(@current + 1)
-    :next => ["This is the last contest. Type review to hear the whole ballot."]
+    :next => [guide.last_contest]
     :back if @current > 0 => @go_to(@current - 1)
-    :back => ["This is the first contest."]
+    :back => [guide.first_contest]
     :contest(typed) => match lookup.find_contest(@election().contests, typed) {
       some(index) => @go_to(index)
       none => guide.no_such_contest(@election())
@@ -208,7 +202,8 @@ pub fn Practice.farewell(self) -> List<Text> {
   } else {
     result.size == 2 * @sessions.size + 1 and every i in 0..@sessions.size {
       result[2 * i + 1] == spoken_heading(@election().contests, i)
-        and result[2 * i + 2] == (@sessions[i].closing_sentence() else no_ranking)
+        and result[2 * i + 2]
+          == (@sessions[i].closing_sentence() else "You have no ranking for this contest.")
     }
   }
 
@@ -217,7 +212,7 @@ pub fn Practice.farewell(self) -> List<Text> {
   var sentences: List<Text> = [guide.practice_is_over]
   for index, session in @sessions {
     sentences.push(guide.heading(@election(), index))
-    sentences.push(session.closing_sentence() else no_ranking)
+    sentences.push(session.closing_sentence() else guide.no_ranking_here)
   }
 
   sentences

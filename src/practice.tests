@@ -138,7 +138,9 @@ test "the review sums up by what would count, and a skipped rank is no loss" {
   )
   heard = reply(["1", "next", "2", "next", line, "back", "Review"])
   expect heard.last_items(2) == [summary, "You are in contest 2, Council District 3."]
-  expect heard[heard.size - 3].starts_with(if line == "read" { no_ranking } else { "Normalized" })
+  expect heard[heard.size - 3].starts_with(
+    if line == "read" { guide.no_ranking_here } else { "Normalized" }
+  )
 }
 
 // What a voter may type within a contest.

@@ -1,5 +1,5 @@
-// The conversation with a voter: each typed line gets a few sentences in reply.
-import printf
+// The state of the conversation in one contest. Each line may change it, and gets a reply in the
+// words of guide.stet and readback.stet.
 import ./contest { Contest }
 import ./corrections { Misuse, Verb }
 import ./counting { Ballot }
@@ -7,8 +7,6 @@ import ./editing { Refusal }
 import ./election { Election }
 import ./guide
 import ./lines
-import ./lookup { Doubt }
-import ./names { Name }
 import ./notation { Entries, Question }
 import ./readback
 
@@ -49,76 +47,20 @@ pub fn Session.has_open_question(self) -> Bool { @pending is not none }
 // The ballot as it was typed, if there is one.
 pub fn Session.ballot(self) -> read Ballot? { @history.last() }
 
-fn explain_doubt(contest: Contest, typed: Str, doubt: Doubt) -> Text {
-  quoted = "\"{printf.replace_control_chars(typed)}\""
-  match doubt {
-    :no_such_number => "{quoted} is not a ballot number. The highest is {contest.candidates.size}."
-    :no_such_name if typed.has(' ') or not names.separators_in(typed).is_empty() => "{quoted} does not start any candidate's name. In a ranking, choices need a greater-than sign between them."
-    :no_such_name => "{quoted} does not start any candidate's name."
-    :several(found) =>
-      "{quoted} fits {found.size} candidates: {readback.describe_all(contest, found)}."
-  }
-}
-
-// An entry that fits nobody here may have been meant for another contest.
-fn wrong_contest_hints(election: Election, question: Question) -> List<Text> {
-  claim result
-    == if election.contests.size > 1
-        and question.doubt is :no_such_name
-        and not lines.has_stray_code(question.typed) {
-          spoken_hints(election.contests, Name(question.typed))
-        } else {
-          []
-        }
-
-  if not election.has_several_contests() or question.doubt is not :no_such_name { return [] }
-  if lines.has_stray_code(question.typed) { return [] }
-
-  fragment = Name(question.typed)
-  var sentences = List<Text>()
-  for index, contest in election.contests {
-    invariant sentences == spoken_hints(election.contests[..index], fragment)
-
-    if names.fits_anyone(contest.candidates, fragment) {
-      sentences.push("That fits a candidate in contest {index + 1}, {contest.title}.")
-    }
-  }
-
-  sentences
-}
-
-fn ask(contest: Contest, election: Election, question: Question) -> List<Text> {
-  var sentences: List<Text> = [
-    "At rank {question.rank_index + 1}, {explain_doubt(contest, question.typed, question.doubt)}",
-  ]
-
-  sentences.append(wrong_contest_hints(election, question))
-  sentences.push(
-    "Who do you mean? Type a ballot number or a name, 0 for nobody, or undo to cancel."
-  )
-  sentences
-}
-
-fn explain_refusal(contest: Contest, refusal: Refusal) -> Text {
-  match refusal {
-    :not_ranked(candidate) => "{readback.describe(contest, candidate)}, is not in your ranking."
-    :no_such_rank(0) => "Your ranking has no ranks yet."
-    :no_such_rank(1) => "For that change, the rank must be 1."
-    :no_such_rank(last) => "For that change, the rank must be from 1 to {last}."
-  }
-}
-
 pub fn Session.status(self) -> List<Text> {
   claim tells_state(self, result)
 
-  if @pending is some(pending) { return ask(@contest(), @election.value, pending.question) }
-  ballot = @history.last() else return ["You have no ranking yet.", guide.how_to_rank]
+  if @pending is some(pending) {
+    return guide.ask(@contest(), @election.value, pending.question)
+  }
+
+  ballot = @history.last() else return [guide.no_ranking_yet, guide.how_to_rank]
   readback.read_back(@contest(), ballot)
 }
 
 // The reply to a line that has to wait until the open question is answered.
 pub fn Session.insist_on_answer(self) -> List<Text> {
-  var sentences: List<Text> = ["Nothing changed. There is a question to answer first."]
+  var sentences: List<Text> = [guide.answer_first]
   sentences.append(@status())
   sentences
 }
@@ -137,8 +79,8 @@ fn Session.adopt(edit self, take ballot: Ballot) -> List<Text> {
 fn Session.undo(edit self) -> List<Text> {
   claim is_served(old self, self, :undo, result)
 
-  if @pending.take() is none and @history.pop() is none { return ["There is nothing to undo."] }
-  var sentences: List<Text> = ["Undone."]
+  if @pending.take() is none and @history.pop() is none { return [guide.nothing_to_undo] }
+  var sentences: List<Text> = [guide.undone]
   sentences.append(@status())
   sentences
 }
@@ -177,29 +119,13 @@ fn Session.correct(edit self, verb: Verb, words: [Text]) -> List<Text> {
   if @has_open_question() { return @insist_on_answer() }
 
   current = @history.last() else []
-  ballot = editing.corrected(
-    current,
-    corrections.parse(@contest().candidates, verb, words),
-  ) catch e {
-    var sentences: List<Text> = [
-      "Nothing changed.",
-      match e {
-        Misuse(_) => "{verb.usage}"
-        Question(question) => explain_doubt(@contest(), question.typed, question.doubt)
-        Refusal(refusal) => explain_refusal(@contest(), refusal)
-      },
-    ]
-
-    if e is Question(question) {
-      sentences.append(wrong_contest_hints(@election.value, question))
-      if question.doubt is :several(_) {
-        sentences.push(
-          "Type the whole correction again, with a ballot number in place of that name. A number alone would start a new ranking."
-        )
-      }
+  contest = @contest()
+  ballot = editing.corrected(current, corrections.parse(contest.candidates, verb, words)) catch e {
+    return match e {
+      Misuse(_) => guide.refuse_misuse(verb)
+      Question(question) => guide.refuse_unclear(contest, @election.value, question)
+      Refusal(refusal) => guide.refuse_impossible(contest, refusal)
     }
-
-    return sentences
   }
 
   @adopt(ballot)
@@ -213,7 +139,7 @@ fn Session.enter_or_answer(edit self, line: Str) -> List<Text> {
 
   if not line.has('>') and @pending.take() is some(pending) {
     if line.has('=') {
-      var sentences: List<Text> = ["A tie cannot answer a question, so this is a new ranking."]
+      var sentences: List<Text> = [guide.tie_is_new_ranking]
       sentences.append(@enter(notation.split(line)))
       return sentences
     }
@@ -243,7 +169,7 @@ pub fn Session.respond(edit self, input: [u8]) -> List<Text> {
   claim (old @history).is_prefix_of(@history) or typed.lower_ascii() == "undo"
 
   // Replacing the bad bytes could turn one name into the start of another.
-  text = input.utf8() else return ["That line is not UTF-8 text. Nothing changed."]
+  text = input.utf8() else return [guide.not_utf8]
   line = lines.tidy(text)
   if line.is_empty() { return [] }
   if Request.from_name(line.lower_ascii()) is some(request) { return @serve(request) }
@@ -262,10 +188,7 @@ pub fn Session.closing_sentence(self) -> Text? {
     result is none
   }
 
-  if @has_open_question() {
-    return "Your last ranking was not understood, so there is no normalized line."
-  }
-
+  if @has_open_question() { return guide.not_understood }
   readback.normalized_sentence(counting.count(@contest().rules, try @history.last()).ranking)
 }
 

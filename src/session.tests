@@ -46,7 +46,7 @@ test "a correction with a wrong separator is refused, with the hint" {
 }
 
 test "the examples in the help are understood" {
-  usage = each(Verb.all).usage
+  usage = guide.usage(each(Verb.all))
   for part in usage.split(':').list()[1..] {
     expect last_sentence(["1>2>3", part.cut('.').0]).starts_with("Normalized line: ")
   }
@@ -198,7 +198,7 @@ test "a refused correction says why" {
   expect last_sentence(["1", "remove ben"]) == "Ben Tran, number 2, is not in your ranking."
   expect last_sentence(["1>2", "remove rank 3"]) == "For that change, the rank must be from 1 to 2."
   expect last_sentence(["remove rank 1"]) == "Your ranking has no ranks yet."
-  expect last_sentence(["1>2", "swap 1 2"]) == Verb.swap.usage
+  expect last_sentence(["1>2", "swap 1 2"]) == guide.usage(:swap)
 }
 
 test "a correction waits for the open question" {

@@ -67,21 +67,10 @@ spec fn is_undone(before: Session, after: Session) -> Bool {
     }
 }
 
-// A sentence for each contest where the fragment fits anyone, in ballot order.
-spec fn spoken_hints(contests: [Contest], fragment: Name) -> [[u8]] {
-  last = contests.last() else return []
-  spoken_hints(contests[..contests.size - 1], fragment)
-    + if any name in last.candidates { names.fits(fragment, name) } {
-      ["That fits a candidate in contest " + decimal(contests.size) + ", " + last.title.bytes + "."]
-    } else {
-      []
-    }
-}
-
 // The voter hears the open question, or else the readback of the current ballot.
 pub spec fn tells_state(session: Session, sentences: [Text]) -> Bool {
   if session.pending is some(pending) {
-    sentences == ask(session.contest(), session.election.value, pending.question)
+    sentences == guide.ask(session.contest(), session.election.value, pending.question)
   } else if session.history.last() is some(ballot) {
     sentences == readback.read_back(session.contest(), ballot)
   } else {
