@@ -1,33 +1,13 @@
 // Reads a short correction, such as `swap lee and kim`. A bare number is always a ballot number,
 // and a rank is always written with the word rank.
-import unicode
+import ./commands { Verb }
 import ./counting { Candidate }
 import ./editing { Correction }
 import ./names { Name }
 import ./notation { Question }
 
-pub type Verb = add | remove | put | swap | change
-
 // The words don't have the verb's form.
 pub data Misuse {}
-
-// Returns the words of a line that may be a command, in lowercase. Returns none for a ranking, even
-// one whose first entry is just the "add" of Addison.
-pub fn command_words(line: Str) -> List<Text>? {
-  if line.get(0) is some(byte) and byte.is_digit() { return none }
-  words = unicode.words(line).map(word => word.lower_ascii())
-  if words.get(1) is some(next) and (next.starts_with(">") or next.starts_with("=")) { return none }
-  words
-}
-
-pub fn split_verb(line: Str) -> (Verb, List<Text>)? {
-  // A normalized line starts with a digit, and must never be taken for a correction.
-  claim if line.size > 0 and line[0].is_digit() { result is none }
-
-  words = try command_words(line)
-  verb = try Verb.from_name(try words.first())
-  (verb, words[1..])
-}
 
 // Reads a name, a tie or a 0, as in one rank of a ranking.
 fn read_marks(candidates: [Name], words: [Text]) -> List<Candidate> {

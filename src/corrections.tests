@@ -1,7 +1,8 @@
+import ./lines { Line }
 import ./samples { OnRoster, mayor }
 
 fn read(line: Str) -> Correction {
-  (verb, words) = split_verb(line) else panic("not a correction")
+  (verb, words) = commands.correction(Line(line)) else panic("not a correction")
   parse(mayor().candidates, verb, words)
 }
 
@@ -17,7 +18,8 @@ test "reads each correction" {
 }
 
 test "a ranking may start with a verb's letters" {
-  expect split_verb(each("add>lee", "add > lee", "put =2", "addison", "lee add", "1 add")) is none
+  line = each("add>lee", "add > lee", "put =2", "addison", "lee add", "1 add")
+  expect commands.correction(Line(line)) is none
 }
 
 test "the wrong form is refused" {

@@ -1,8 +1,8 @@
 // Every sentence that a voter hears during practice, apart from the readback, which is in
 // readback.stet. Nothing here knows the state of a conversation, or changes it.
 import printf
+import ./commands { Verb }
 import ./contest { Contest }
-import ./corrections { Verb }
 import ./counting { GapRule, RepeatRule, Rules, TieRule }
 import ./editing { Refusal }
 import ./election { Election }

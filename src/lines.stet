@@ -1,5 +1,28 @@
-// Deals with the white space and the control codes in a typed line.
+// Prepares a typed line, once, for all that reads it.
 import unicode
+
+pub type Line {
+  pub readonly text: Text,                 // as it was typed, once it's tidied
+  pub readonly command_words: List<Text>,  // in lowercase, or empty if it can't be a command
+}
+  // A normalized line starts with a digit, and must never be taken for a command.
+  claim if @text.size > 0 and @text[0].is_digit() { @command_words.size == 0 }
+
+pub fn Line.new(typed: Str) -> Line {
+  claim result.text == tidy(typed)
+  claim if typed.size > 0 and typed[0].is_digit() { result.command_words.size == 0 }
+
+  text = tidy(typed)
+  Line { command_words: command_words_of(text), text }
+}
+
+// A ranking has none, even one whose first entry is just the "add" of Addison.
+fn command_words_of(text: Str) -> List<Text> {
+  if text.get(0) is some(byte) and byte.is_digit() { return [] }
+  words = unicode.words(text).map(word => word.lower_ascii())
+  if words.get(1) is some(next) and (next.starts_with(">") or next.starts_with("=")) { return [] }
+  words
+}
 
 // A stray code makes its entry fit nobody. The down arrow sends ESC [ B, which mustn't pass for a b
 // with some punctuation, and U+FFFD stands for a letter that was lost. The tab is the one control
@@ -19,7 +42,6 @@ fn stand_in_for(c: Char) -> Char {
   if is_stray_code(c) { '\u{fffd}' } else { ' ' }
 }
 
-// Every typed line goes through this before anything reads it.
 pub fn tidy(typed: Str) -> Text {
   claim result.char_list() == unicode.trim(typed).char_list().map(c => stand_in_for(c))
 

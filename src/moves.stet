@@ -33,7 +33,12 @@ spec fn is_refusal(before: Practice, after: Practice, sentences: [Text]) -> Bool
     and sentences[0].starts_with("Nothing changed.")
 }
 
-spec fn is_obeyed(before: Practice, after: Practice, command: Command, sentences: [Text]) -> Bool {
+spec fn is_obeyed(
+  before: Practice,
+  after: Practice,
+  command: BallotCommand,
+  sentences: [Text],
+) -> Bool {
   if before.has_open_question() { return is_refusal(before, after, sentences) }
 
   match command {

@@ -1,18 +1,15 @@
 // A whole ballot, with a conversation for each contest. The voter is in one of them at a time.
+import ./commands { BallotCommand }
 import ./contest { Contest }
-import ./corrections
 import ./counting
 import ./election { Election }
 import ./guide
-import ./lines
+import ./lines { Line }
 import ./lookup
 import ./readback
 import ./session { Session }
 
 part moves
-
-// The commands that are about the whole ballot.
-type Command = next | back | contest(typed: Text) | review
 
 pub type Practice {
   sessions: List<Session>,  // one for each contest, in ballot order
@@ -47,21 +44,6 @@ pub fn Practice.is_over(self) -> Bool { @sessions[@current].is_over }
 pub fn Practice.has_open_question(self) -> Bool { @sessions[@current].has_open_question() }
 
 pub fn Practice.greeting(self) -> List<Text> { guide.greeting(@election()) }
-
-fn read_command(input: [u8]) -> Command? {
-  // A normalized line starts with a digit, and must never be taken for a command.
-  claim if input.size > 0 and input[0].is_digit() { result is none }
-
-  if input.get(0) is some(byte) and byte.is_digit() { return none }
-  words = try corrections.command_words(lines.tidy(try input.utf8()))
-  match words {
-    ["next"] => :next
-    ["back"] => :back
-    ["contest", ..] => :contest(words[1..].join(" "))
-    ["review"] => :review
-    else => none
-  }
-}
 
 fn Practice.go_to(edit self, index: Size) -> List<Text> {
   proved require index < @sessions.size and not @has_open_question()
@@ -148,7 +130,7 @@ fn Practice.review(self) -> List<Text> {
   sentences
 }
 
-fn Practice.obey(edit self, command: Command) -> List<Text> {
+fn Practice.obey(edit self, command: BallotCommand) -> List<Text> {
   claim @sessions == old @sessions and is_obeyed(old self, self, command, result)
 
   if @has_open_question() { return @sessions[@current].insist_on_answer() }
@@ -168,18 +150,15 @@ fn Practice.obey(edit self, command: Command) -> List<Text> {
 
 pub fn Practice.respond(edit self, input: [u8]) -> List<Text> {
   spec here = old @current
+  spec heard = Line(input.utf8() else "")
 
   // Any line but the ballot's own commands is a turn in the current contest's conversation.
-  claim if @sessions.size > 1 and read_command(input) is some(command) {
+  claim if input.utf8() is none {
+    @sessions == old @sessions and @current == here
+  } else if @sessions.size > 1 and commands.ballot_command(heard) is some(command) {
     @sessions == old @sessions and is_obeyed(old self, self, command, result)
   } else {
-    @current == here
-      and session.is_turn(
-        old @sessions[here],
-        @sessions[here],
-        lines.tidy(input.utf8() else ""),
-        result,
-      )
+    @current == here and session.is_turn(old @sessions[here], @sessions[here], heard, result)
   }
 
   // Whatever the line was, no other contest changes, and the voter hears of any move.
@@ -189,11 +168,13 @@ pub fn Practice.respond(edit self, input: [u8]) -> List<Text> {
       and result.size > 0
       and result[0] == spoken_heading(@election().contests, @current))
 
-  if @election().has_several_contests() and read_command(input) is some(command) {
+  // Replacing the bad bytes could turn one name into the start of another.
+  line = Line(input.utf8() else return [guide.not_utf8])
+  if @election().has_several_contests() and commands.ballot_command(line) is some(command) {
     return @obey(command)
   }
 
-  @sessions[@current].respond(input)
+  @sessions[@current].respond(line)
 }
 
 pub fn Practice.farewell(self) -> List<Text> {

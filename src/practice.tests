@@ -89,6 +89,11 @@ test "a ranking may start with a command's word" {
   expect reply([line])[0].starts_with("At rank 1, ")
 }
 
+test "a line that isn't UTF-8 is refused" {
+  var practice = each(ballot(), Practice([samples.mayor()]))
+  expect practice.respond(['m', 0xfc]) == ["That line is not UTF-8 text. Nothing changed."]
+}
+
 const in_mayor = "That fits a candidate in contest 1, Mayor."
 const in_council = "That fits a candidate in contest 2, Council District 3."
 
@@ -144,7 +149,7 @@ test "the review sums up by what would count, and a skipped rank is no loss" {
 }
 
 // What a voter may type within a contest.
-table Line   | typed: Str {
+table Turn   | typed: Str {
   numbers    | "1>2>3"
   skipping   | ">2>>3"
   tie        | "1=2"
@@ -163,7 +168,7 @@ table Line   | typed: Str {
 }
 
 type Position = Int where 0 <= it <= 4
-type Step = within(Line) | next | back | go(Position) | review
+type Step = within(Turn) | next | back | go(Position) | review
 
 // A plain model of the ballot, written from README.md and NOTES.md. Each contest is practiced
 // alone.
@@ -172,18 +177,18 @@ data Model { titles: List<Text>, alone: List<Session>, at: Int = 0 }
 fn Model.heading(self, at: Int) -> Text { "Contest {at + 1} of 3 is {@titles[at]}." }
 
 fn Model.arrive(edit self, at: Int) -> List<Text> {
-  left = @alone[@at].respond("rules")
+  left = @alone[@at].respond(Line("rules"))
   @at = at
-  differing = @alone[at].respond("rules").filter(line => not left.has(line))
+  differing = @alone[at].respond(Line("rules")).filter(line => not left.has(line))
   var heard: List<Text> = [@heading(at)]
   if differing.size > 0 { heard.push("The rules here are different.") }
-  heard + differing + @alone[at].respond("read")
+  heard + differing + @alone[at].respond(Line("read"))
 }
 
 fn Model.review(edit self) -> List<Text> {
   var heard = List<Text>(), summary = List<Text>()
   for at in 0..3 {
-    var read = @alone[at].respond("read")
+    var read = @alone[at].respond(Line("read"))
     if read[0] == "You have no ranking yet." { read = ["You have no ranking for this contest."] }
     heard.push(@heading(at))
     heard.append(read)
@@ -200,8 +205,8 @@ fn Model.review(edit self) -> List<Text> {
 
 fn Model.take_step(edit self, step: Step) -> List<Text> {
   match step {
-    :within(line) => @alone[@at].respond(line.typed)
-    _ if @alone[@at].has_open_question() => @alone[@at].respond("add 1")
+    :within(line) => @alone[@at].respond(Line(line.typed))
+    _ if @alone[@at].has_open_question() => @alone[@at].respond(Line("add 1"))
     :next if @at == 2 => ["This is the last contest. Type review to hear the whole ballot."]
     :back if @at == 0 => ["This is the first contest."]
     :next => @arrive(@at + 1)

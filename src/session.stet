@@ -1,12 +1,13 @@
 // The state of the conversation in one contest. Each line may change it, and gets a reply in the
 // words of guide.stet and readback.stet.
+import ./commands { Request, Verb }
 import ./contest { Contest }
-import ./corrections { Misuse, Verb }
+import ./corrections { Misuse }
 import ./counting { Ballot }
 import ./editing { Refusal }
 import ./election { Election }
 import ./guide
-import ./lines
+import ./lines { Line }
 import ./notation { Entries, Question }
 import ./readback
 
@@ -14,8 +15,6 @@ part turns
 
 // A ranking that's waiting for the voter to clear up one of its entries.
 data Pending { entries: Entries, question: Question }
-
-type Request = read | undo | list | rules | help | done | quit
 
 pub type Session {
   pub readonly election: Frozen<Election>,  // shared by the sessions of all its contests
@@ -155,10 +154,10 @@ fn Session.enter_or_answer(edit self, line: Str) -> List<Text> {
   @enter(entries)
 }
 
-pub fn Session.respond(edit self, input: [u8]) -> List<Text> {
-  spec typed = lines.tidy(input.utf8() else "")
+pub fn Session.respond(edit self, line: Line) -> List<Text> {
+  spec typed = line.text
 
-  claim is_turn(old self, self, typed, result)
+  claim is_turn(old self, self, line, result)
   claim asks_about_high_digit(old self, self, typed)
   claim @is_over == (old @is_over or typed.lower_ascii() == "done" or typed.lower_ascii() == "quit")
 
@@ -168,13 +167,10 @@ pub fn Session.respond(edit self, input: [u8]) -> List<Text> {
     or (result.size > 0 and tells_state(self, result[1..]))
   claim (old @history).is_prefix_of(@history) or typed.lower_ascii() == "undo"
 
-  // Replacing the bad bytes could turn one name into the start of another.
-  text = input.utf8() else return [guide.not_utf8]
-  line = lines.tidy(text)
-  if line.is_empty() { return [] }
-  if Request.from_name(line.lower_ascii()) is some(request) { return @serve(request) }
-  if corrections.split_verb(line) is some((verb, words)) { return @correct(verb, words) }
-  @enter_or_answer(line)
+  if line.text.is_empty() { return [] }
+  if commands.request(line) is some(request) { return @serve(request) }
+  if commands.correction(line) is some((verb, words)) { return @correct(verb, words) }
+  @enter_or_answer(line.text)
 }
 
 // An earlier ranking's line is withheld after one that wasn't understood, or it would pass for

@@ -6,10 +6,12 @@ pub fn alone(take contest: Contest) -> Session {
   Session(Frozen.of(Election { contests: [contest] }), 0)
 }
 
+fn Session.hear(edit self, typed: Str) -> List<Text> { @respond(Line(typed)) }
+
 // Types each line, and returns the reply to the last one.
 fn reply(lines: [Str]) -> List<Text> {
   var session = alone(mayor_under(lenient)), sentences = List<Text>()
-  for line in lines { sentences = session.respond(line) }
+  for line in lines { sentences = session.hear(line) }
   sentences
 }
 
@@ -30,7 +32,7 @@ test "a ranking with the wrong separator gets a hint" {
 test "a correction with a wrong separator is refused, with the hint" {
   entry = "lee{each(",", ";", "/", "<")}kim"
   var session = alone(contest.parse(samples.board_file))
-  _ = session.respond("5>4")
+  _ = session.hear("5>4")
   line = each(
     "add {entry}",
     "remove {entry}",
@@ -39,7 +41,7 @@ test "a correction with a wrong separator is refused, with the hint" {
     "change 4 to {entry}",
     "change rank 2 to 1={entry}",
   )
-  expect session.respond(line) == [
+  expect session.hear(line) == [
     "Nothing changed.",
     "\"{entry}\" does not start any candidate's name. In a ranking, choices need a greater-than sign between them.",
   ]
@@ -92,9 +94,9 @@ test "a line of digits goes just as it would with greater-than signs" (
 ) {
   digits = first.map(digit => "{digit}") + rest.map(digit => "{digit}")
   var pad = alone(samples.crowd(max(size, 1), rules)), signs = copy pad
-  expect pad.respond(digits.join("")) == signs.respond(digits.join(">"))
+  expect pad.hear(digits.join("")) == signs.hear(digits.join(">"))
   for line in answers.map(answer => "{answer}") + ["undo", "undo"] {
-    expect pad.respond(line) == signs.respond(line)
+    expect pad.hear(line) == signs.hear(line)
   }
 }
 
@@ -106,10 +108,10 @@ test "a line of digits may have spaces at its ends, and be too long for a number
 test "each digit that's too high is asked about, even where it wouldn't count" {
   var session =
     alone(mayor_under(Rules { ties: :stop, gaps: :stop, repeats: :stop, rank_limit: 2 }))
-  expect session.respond("10669")[0].starts_with("At rank 3, \"6\" is not a ballot number.")
-  expect session.respond("2")[0].starts_with("At rank 4, \"6\" is not a ballot number.")
-  expect session.respond("0")[0].starts_with("At rank 5, \"9\" is not a ballot number.")
-  _ = session.respond("lee")
+  expect session.hear("10669")[0].starts_with("At rank 3, \"6\" is not a ballot number.")
+  expect session.hear("2")[0].starts_with("At rank 4, \"6\" is not a ballot number.")
+  expect session.hear("0")[0].starts_with("At rank 5, \"9\" is not a ballot number.")
+  _ = session.hear("lee")
   expect session.history == [[[1], [], [2], [], [3]]]
 }
 
@@ -125,9 +127,9 @@ test "each ballot number's normalized line reads back, however many digits it ha
   size = each(9, 10, 12, 120)
   var session = alone(samples.crowd(size))
   for number in 1..=size {
-    heard = session.respond("{number}>")
+    heard = session.hear("{number}>")
     expect heard.last_items(1) == ["Normalized line: {number}"]
-    expect session.respond("{number}") == heard
+    expect session.hear("{number}") == heard
   }
 }
 
@@ -135,7 +137,7 @@ test "with twelve candidates, digits that are no normalized line are a rank each
   (digits, signs) =
     each(("13", "1>3"), ("21", "2>1"), ("012", "0>1>2"), ("120", "1>2"), ("03", ">3"))
   var session = alone(samples.crowd(12))
-  expect session.respond(digits) == session.respond(signs)
+  expect session.hear(digits) == session.hear(signs)
 }
 
 test "read repeats the readback, or the open question" {
@@ -168,9 +170,9 @@ test "list, help and rules tell of the contest in the file, under every set of r
   file = "contest: Chair\nties: {ties}\nskipped ranks: {gaps}\nrepeats: {repeats}\nranks: 1\n"
   var session = alone(contest.parse(file + "candidate: Ann\n"))
 
-  expect session.respond("rules") == ["You may use up to 1 rank.", on_ties, on_gaps, on_repeats]
-  expect session.respond("list") == ["This contest has 1 candidate.", "Number 1 is Ann."]
-  expect session.respond("help") == guide.help(session.election.value)
+  expect session.hear("rules") == ["You may use up to 1 rank.", on_ties, on_gaps, on_repeats]
+  expect session.hear("list") == ["This contest has 1 candidate.", "Number 1 is Ann."]
+  expect session.hear("help") == guide.help(session.election.value)
 }
 
 test "undo goes back one change at a time" {
@@ -237,7 +239,7 @@ test "any conversation is plain text, and a refusal changes nothing" (
   var session = alone(mayor_under(rules))
   for (opening, ending) in lines {
     before = (copy session.history, copy session.pending)
-    sentences = session.respond(openings[opening] + endings[ending])
+    sentences = session.hear(openings[opening] + endings[ending])
     expect are_speakable(sentences) and are_speakable(session.farewell())
     if sentences.any(sentence => sentence.starts_with("Nothing changed.")) {
       expect (session.history, session.pending) == before
@@ -246,7 +248,7 @@ test "any conversation is plain text, and a refusal changes nothing" (
     // The normalized line is a fixed point, in a new session too.
     if sentences.last() is some(last) and last.strip_prefix("Normalized line: ") is some(line) {
       var fresh = alone(mayor_under(rules))
-      again = fresh.respond(line)
+      again = fresh.hear(line)
       expect again[again.size - 1] == last
         and not again.any(sentence => sentence.contains("would not"))
     }
@@ -260,12 +262,12 @@ type FewLines = List<(Opening, Ending)> where it.size <= 4
 test "a reply that offers candidates ends by saying what a number would do" (earlier: FewLines) {
   set_time_limit(120s)
   var before = alone(mayor_under(lenient))
-  for (opening, ending) in earlier { _ = before.respond(openings[opening] + endings[ending]) }
+  for (opening, ending) in earlier { _ = before.hear(openings[opening] + endings[ending]) }
 
   for opening in openings {
     for ending in endings {
       var session = copy before
-      sentences = session.respond(opening + ending)
+      sentences = session.hear(opening + ending)
       if sentences.any(sentence => sentence.contains("fits 2 candidates")) {
         expect sentences.last_items(1) == [if session.has_open_question() { who } else { retype }]
       } else {
@@ -302,7 +304,7 @@ fn check_speakable(title: Str, name: Str, typed: Str) {
 
   expect are_speakable(guide.greeting(session.election.value))
   for line in lines {
-    expect are_speakable(session.respond(line)) and are_speakable(session.farewell())
+    expect are_speakable(session.hear(line)) and are_speakable(session.farewell())
   }
 }
 
@@ -338,7 +340,7 @@ test "the guide is plain text under every set of rules" {
   }
 
   var session = alone(mayor_under(rules))
-  for request in Request.all { expect are_speakable(session.respond(request.name)) }
+  for request in Request.all { expect are_speakable(session.hear(request.name)) }
 }
 
 test "typed control codes aren't sent back to the terminal" {
@@ -352,11 +354,6 @@ test "an arrow key isn't taken for the start of a name" {
   expect last_sentence(["1>dan>3", "\u{1b}[B"]) == who
   expect last_sentence(["1>\u{1b}[D k"]) == who
   expect reply(["1>2", "remove \u{1b}[B"])[0] == "Nothing changed."
-}
-
-test "a line that isn't UTF-8 is refused" {
-  var session = alone(mayor_under(lenient))
-  expect session.respond(['m', 0xfc]) == ["That line is not UTF-8 text. Nothing changed."]
 }
 
 // What a voter may type for one entry, and the ballot number that it means if it's understood.
@@ -453,12 +450,12 @@ test "answers, corrections and undo leave what the model does" (rules: Rules, st
   contest = mayor_under(rules)
   var session = alone(contest), model = Model {}
   for step in steps {
-    said = session.respond(typed_for(step))
+    said = session.hear(typed_for(step))
     expect (said[0] == tie_notice) == (step is :tie(_, _) and model.unclear is not none)
     model.take_step(step)
     expect session.history == model.ballots
 
-    heard = session.respond("read")
+    heard = session.hear("read")
     parting = session.farewell()[1..]
     if model.unclear is some(rows) and first_unclear(rows) is some((index, at)) {
       expect heard[0].starts_with("At rank {index + 1}, \"{rows[index][at].typed}\"")

@@ -140,16 +140,16 @@ spec fn is_served(before: Session, after: Session, request: Request, sentences: 
   }
 }
 
-// `line` is what was typed, once it's tidied. It's empty for a line that isn't UTF-8.
-pub spec fn is_turn(before: Session, after: Session, line: Str, sentences: [Text]) -> Bool {
-  if line.size == 0 {
+pub spec fn is_turn(before: Session, after: Session, line: Line, sentences: [Text]) -> Bool {
+  if line.text.size == 0 {
     is_unchanged(before, after)
-  } else if Request.from_name(line.lower_ascii()) is some(request) {
+  } else if Request.from_name(line.text.lower_ascii()) is some(request) {
     is_served(before, after, request, sentences)
-  } else if corrections.split_verb(line) is some((verb, words)) {
+  } else if commands.correction(line) is some((verb, words)) {
     is_corrected(before, after, verb, words, sentences)
   } else {
-    is_ranked_or_answered(before, after, line) and tells_of_line(before, after, line, sentences)
+    is_ranked_or_answered(before, after, line.text)
+      and tells_of_line(before, after, line.text, sentences)
   }
 }
 
@@ -168,7 +168,7 @@ pub proof fn typed_back_line_reads_the_same(
 
   require earlier.history.has(ballot), before.contest() == earlier.contest()
   require before.pending is none or line.has('>') or line.has('=')
-  require is_turn(before, after, lines.tidy(line), sentences)
+  require is_turn(before, after, Line(line), sentences)
 
   claim after.pending is none and after.history.last() == some(ranking)
   claim counting.count(before.contest().rules, ranking).ranking == ranking
