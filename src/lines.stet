@@ -3,23 +3,32 @@ import unicode
 
 pub type Line {
   pub readonly text: Text,                 // as it was typed, once it's tidied
-  pub readonly command_words: List<Text>,  // in lowercase, or empty if it can't be a command
+  pub readonly command_words: List<Text>,  // in lowercase, or empty if it's plainly a ranking
 }
-  // A normalized line starts with a digit, and must never be taken for a command.
-  claim if @text.size > 0 and @text[0].is_digit() { @command_words.size == 0 }
+  // With white space before a digit, a line has words, but the first can't be a command's.
+  claim if @text.size > 0 and @text[0].is_digit() and @command_words.first() is some(word) {
+    word.size > 0 and word[0].is_digit()
+  }
 
 pub fn Line.new(typed: Str) -> Line {
   claim result.text == tidy(typed)
+
+  // A normalized line starts with a digit, and must never be taken for a command.
   claim if typed.size > 0 and typed[0].is_digit() { result.command_words.size == 0 }
 
   text = tidy(typed)
+  if typed.get(0) is some(byte) and byte.is_digit() { return Line { text, command_words: [] } }
   Line { command_words: command_words_of(text), text }
 }
 
-// A ranking has none, even one whose first entry is just the "add" of Addison.
+// The text is tidy, so only ordinary spaces divide it. A sign after the first word makes a ranking,
+// even if that word is just the "add" of Addison.
 fn command_words_of(text: Str) -> List<Text> {
-  if text.get(0) is some(byte) and byte.is_digit() { return [] }
-  words = unicode.words(text).map(word => word.lower_ascii())
+  claim if text.size > 0 and text[0].is_digit() and result.first() is some(word) {
+    word.size > 0 and word[0].is_digit()
+  }
+
+  words = text.words().map(word => word.lower_ascii())
   if words.get(1) is some(next) and (next.starts_with(">") or next.starts_with("=")) { return [] }
   words
 }

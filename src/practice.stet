@@ -192,6 +192,11 @@ pub fn Practice.farewell(self) -> List<Text> {
 
   var sentences: List<Text> = [guide.practice_is_over]
   for index, session in @sessions {
+    invariant sentences.size == 2 * index + 1 and every i in 0..index {
+      sentences[2 * i + 1] == spoken_heading(@election().contests, i)
+        and sentences[2 * i + 2] == (@sessions[i].closing_sentence() else guide.no_ranking_here)
+    }
+
     sentences.push(guide.heading(@election(), index))
     sentences.push(session.closing_sentence() else guide.no_ranking_here)
   }
