@@ -2,35 +2,19 @@
 import unicode
 
 pub type Line {
-  pub readonly text: Text,                 // as it was typed, once it's tidied
-  pub readonly command_words: List<Text>,  // in lowercase, or empty if it's plainly a ranking
+  pub readonly text: Text,               // as it was typed, once it's tidied
+  pub readonly lowercase: Text,          // for finding commands
+  pub readonly starts_with_digit: Bool,  // before it's tidied, as a normalized line does
 }
-  // With white space before a digit, a line has words, but the first can't be a command's.
-  claim if @text.size > 0 and @text[0].is_digit() and @command_words.first() is some(word) {
-    word.size > 0 and word[0].is_digit()
-  }
+  claim @lowercase == @text.lower_ascii()
 
 pub fn Line.new(typed: Str) -> Line {
   claim result.text == tidy(typed)
-
-  // A normalized line starts with a digit, and must never be taken for a command.
-  claim if typed.size > 0 and typed[0].is_digit() { result.command_words.size == 0 }
+  claim result.starts_with_digit == (typed.size > 0 and typed[0].is_digit())
 
   text = tidy(typed)
-  if typed.get(0) is some(byte) and byte.is_digit() { return Line { text, command_words: [] } }
-  Line { command_words: command_words_of(text), text }
-}
-
-// The text is tidy, so only ordinary spaces divide it. A sign after the first word makes a ranking,
-// even if that word is just the "add" of Addison.
-fn command_words_of(text: Str) -> List<Text> {
-  claim if text.size > 0 and text[0].is_digit() and result.first() is some(word) {
-    word.size > 0 and word[0].is_digit()
-  }
-
-  words = text.words().map(word => word.lower_ascii())
-  if words.get(1) is some(next) and (next.starts_with(">") or next.starts_with("=")) { return [] }
-  words
+  starts_with_digit = typed.get(0) is some(byte) and byte.is_digit()
+  Line { lowercase: text.lower_ascii(), text, starts_with_digit }
 }
 
 // A stray code makes its entry fit nobody. The down arrow sends ESC [ B, which mustn't pass for a b

@@ -3,7 +3,7 @@ import unicode
 import ./contest { Contest }
 import ./counting { Candidate }
 import ./lines
-import ./names { Name }
+import ./names { Name, Separator }
 
 pub type Doubt = no_such_number | no_such_name | several(List<Candidate>)
 
@@ -31,7 +31,7 @@ pub fn identify(candidates: [Name], entry: Str) -> Candidate? fails Doubt {
 
   // Two names with a wrong separator between them are never taken for a name that lacks it.
   claim if succeeds and result is some(chosen) and not is_digits {
-    every separator: names.Separator {
+    every separator: Separator {
       if names.has_separator(typed, separator) {
         names.has_separator(candidates[chosen - 1].text, separator)
       }
