@@ -1,30 +1,41 @@
 # Ranked Ballot Readback
 
-Practice ranked voting without a grid. Type a line such as `mar>2>lee=kim`, and hear in plain
-sentences how the contest's rules would count it. Nothing is saved, and no vote is cast.
+This program lets a blind voter practice ranked voting without moving through a large grid. It's meant
+for an accessibility office to offer, with made-up candidates, in a terminal with a screen reader. You
+type a ranking on one line, and it says in plain sentences how the contest's rules would count it.
+Nothing is saved, and no vote is cast.
 
-Build it with `stet release -o out/readback`. Then start it with a contest file:
+## Trying it
+Build the program, and give it a contest file and a ranking:
 
-    out/readback examples/willow-creek.txt
+    stet release -o out/readback
+    echo 'mar>2>lee=kim' | out/readback examples/willow-creek.txt
 
-Typing `mar>2>lee=kim` gives:
+That ranks Maria first and candidate 2 second, and ties Lee and Kim for third. The second command prints:
 
+    This is a practice ballot for Mayor of Willow Creek.
+    Type names or ballot numbers, best first, with a greater-than sign between them.
+    Type list for the candidates, help for more, or done to finish.
     2 entries would count, and 2 would not.
     Your first choice is Maria Okafor, number 1.
     Your second choice is Ben Tran, number 2.
     At rank 3, Lee Novak, number 3, would not count, because rank 3 is a tie, and this contest stops counting at a tie.
     At rank 3, Dana Kim, number 4, would not count, because rank 3 is a tie, and this contest stops counting at a tie.
     Normalized line: 1>2
+    Practice is over. No vote was cast.
+    Normalized line: 1>2
 
-Typing `put kim at rank 4` next breaks the tie, and the normalized line becomes `1>2>3>4`.
+To practice at the keyboard, run `out/readback examples/willow-creek.txt`, and it answers each line as
+you type it. After the ranking above, `put kim at rank 4` breaks the tie, and the normalized line
+becomes `1>2>3>4`. Type `done` to finish.
 
 ## What to type
-A ranking has `>` between ranks and `=` between tied candidates. Nothing, or `0`, skips a rank. A
-candidate is a ballot number, or the start of any word of the name, in any case and with or without
-accents. You needn't know where a name has its spaces and hyphens: `delacruz` fits Ana De La Cruz, and
-`maryann` fits both Mary-Ann and Maryanne. You can leave out a part of the name, such as a middle
-initial, but only if you type a space or other break there: `ana delacruz` fits Ana M. De La Cruz, and
-`anadelacruz` doesn't.
+A ranking has `>` between ranks and `=` between tied candidates. To skip a rank, leave it empty or type
+`0`. A candidate is a ballot number, or the start of any word of the name, in any case and with or
+without accents. You needn't know where a name has its spaces and hyphens: `delacruz` fits Ana De La
+Cruz, and `maryann` fits both Mary-Ann and Maryanne. You can leave out a part of the name, such as a
+middle initial, but only if you type a space or other break there: `ana delacruz` fits Ana M. De La
+Cruz, and `anadelacruz` doesn't.
 
 If an entry fits two candidates or none, you're asked who you mean, and can answer with just a number or
 a name. A tie such as `4=5` is no answer but a new ranking, and you're told so.
@@ -92,87 +103,41 @@ Each line is a setting, a colon and a value, and `#` begins a comment line. See
 With `stop`, nothing counts at that rank or after it.
 
 ## What's proved and what's tested
-These are proved for every contest and every typed line. They rest on some parts that are only tested,
-which are listed below. A mark is one candidate at one rank. The effective ranking is the marks that count.
+These are proved for every contest and every typed line:
 
-- **Names.** In a ranking, an answer or a correction, a fragment is taken for a candidate exactly when
-  it fits that candidate and no other, and has no stray control code such as an arrow key sends. A
-  number means that ballot number, and one that's too high isn't understood. If any entry isn't
-  understood, there's no new ballot. The candidates found for a question are just those that its
-  entry fits.
-- **White space.** Before a line is read, the white space at its ends is dropped, and none is left
-  inside it but ordinary spaces. Nothing else in it is changed.
-- **What fits a name.** A fragment never fits if it has no letter, or has a comma, semicolon, slash or
-  less-than sign that the name lacks. Otherwise it fits exactly when its words can be divided into
-  runs that each start the name from one of its words onward, ignoring the breaks between words, and
-  that each begin past the word that the run before reached. So it fits if it's one such run, as
-  `delacruz` is for Ana De La Cruz, or if its words start words of the name in order.
-- **The number pad.** A line of two or more digits has one rank for each digit, in order, unless it
-  answers a question or is itself a ballot number, as `12` is with twelve candidates. No other line is
-  read that way. If a digit is too high, there's no new ballot. Every digit is kept, and a question is
-  opened at the rank of one that's too high.
-- **Counting.** A mark counts exactly when the rules say that it does. Counting stops at the first
-  rank where they say it must, and nothing counts there or after it. The effective ranking has only
-  candidates who were ranked, each once and in the voter's order, with no forbidden tie and no more
-  ranks than the contest has. The rules are as `required_stop` and `must_count` define them in
-  [src/counting.stet](src/counting.stet).
-- **Reasons.** Each mark that doesn't count gets one reason, and all that it says is true. A candidate
-  who "already counts" does count, at an earlier rank or the same one as it says. A stop is the first
-  one, and "only N ranks" is the contest's own limit.
-- **The readback.** It's word for word what [src/wording.stet](src/wording.stet) gives: the summary
-  with its numbers, each choice with its place, names, ballot numbers and any rank that it moved up
-  from, a sentence for each lost mark and skipped rank, the normalized line, and nothing else.
-- **The normalized line.** However the ballot was made, typing its normalized line gives the same
-  effective ranking, with no question. The exception is a lone number typed while a question is
-  open, which answers it. The farewell gives each contest's current line, and none for one with
-  an open question.
-- **Corrections.** One that's accepted makes just the change that its words ask for, and one that's
-  refused changes nothing. Once it's understood, a correction is refused only for a candidate or a
-  rank that isn't there, or an open question. `remove` and `put` of a candidate leave everyone else's
-  order and ties alone, and add no skipped rank. `put` at a skipped rank moves nobody else to a later
-  rank. Both can still change who counts: after `1>>2>>3`, `remove 2` leaves two skipped ranks in a row,
-  which may stop the count. If a correction is refused for a name that fits several candidates, the
-  reply ends by saying to type it all again.
-- **The conversation.** An answer replaces just the entry that was asked about. `undo` cancels the
-  question, or else goes back one ballot. `read`, `list`, `rules`, `help`, `done` and `quit` change
-  neither. After any change, the reply gives the open question or the readback of the current ballot,
-  if there is one. A tie that's typed at a question, with no `>`, is first announced as a new ranking.
-  Each line that's read gets its reply, and only the greeting, the replies and the farewell are printed.
-- **Several contests.** Each contest follows the rules above, and a line changes no contest but the
-  current one. A move or a review changes no ranking, and is refused while a question is open. A move
-  goes where it was asked to, and gives that contest's heading first and any readback last. A number
-  after `contest` is a position. A fragment means a contest exactly when it fits that title and no
-  other, and has no stray control code.
-- **The review.** It gives each heading in order, with the readback that the contest has alone. It
-  calls a contest blank exactly when no mark counts, and says that it would not count in full exactly
-  when some marks count and some don't. It ends with where you are.
-- **Hints.** The search of other contests for a fragment finds just those where it fits anyone, in order.
+- **Nothing is guessed.** A fragment is taken for a candidate or a contest only if it fits that one and
+  no other. If any entry isn't understood, even a digit that's too high, your ranking isn't replaced.
+- **You hear what would count.** A choice counts exactly when the rules say so, as
+  [src/counting.stet](src/counting.stet) defines them. The readback gives each choice that counts, and
+  a true reason for each that doesn't.
+- **The normalized line reads back** as the same counted ranking, with no question. The exception is a
+  lone number typed while a question is open, which answers it.
+- **A correction changes only what it asks for,** and a refused one changes nothing. `remove` and `put`
+  leave the other candidates' order and ties alone, and `put` at a skipped rank moves nobody else to a
+  later rank. Both can still change who counts: after `1>>2>>3`, `remove 2` leaves two skipped ranks in
+  a row, which may stop the count.
+- **You hear about every change.** An answer replaces just the entry that was asked about, and `undo`
+  cancels the question or goes back one ranking.
+- **Contests stay apart.** A line changes no contest but the one that you're in, a move says where you
+  are, and the review reads each contest back as it would be alone.
 
-The proofs are about calls that return, so it isn't proved that the program never crashes. Indexes
-and sums that the compiler couldn't prove safe are checked at run time.
+The proofs rest on some parts that are only tested, and they don't show that the program never crashes.
+These are only tested:
 
-Only tested:
+- How a name is divided into words, and how case, accents, punctuation and invisible characters are
+  treated. So it's only tested that a whole name fits however it's spaced.
+- Which lines are taken for corrections, moves or a review, and that a well-formed one is understood.
+- That a tab gets the same reply as a space, every other control code the same as Ctrl-A, and a number
+  pad line the same as it would with greater-than signs.
+- The wording of questions, refusals, the greeting, `list`, `rules` and `help`, when a hint is given,
+  which rules are said to differ on a move, and that all of it is plain text.
+- Reading the contest files, when the practice ends, and the exit codes.
+- Large inputs, up to 1,000 candidates, 200 contests and 100,000 entries in a line.
 
-- The rest of what fits a name or a title: how text is divided into words, what a letter is, which
-  characters are those four signs, and how case, accents, hyphens, apostrophes and invisible characters
-  are treated.
-- Which lines are taken for a correction, a move or a review, how they're split into words, and that a
-  well-formed correction is understood. It's proved that a line that starts with a digit is none of those.
-- What you hear in a question, or after "Nothing changed": the rank, the entry, the candidates that are
-  listed, and that a hint is given and is about that entry.
-- That inside a line, a tab or any white space that isn't a control code gets the reply that a space
-  does, and every other control code the reply that Ctrl-A does. Each is tried at each place in every
-  kind of line.
-- That a number pad line gets the same whole reply as it would with greater-than signs.
-- That everything is plain text with no control codes. The tests hear every kind of reply, with drawn
-  titles, names and typed lines, and with each control code in each of those.
-- That a whole name fits wherever its spaces and hyphens are put or left out, with drawn names and
-  with letters of every script.
-- Reading the rules and candidates from the contest files, when the practice ends, and the exit codes.
-- The wording of the greeting, `list`, `rules` and `help`, and which rules are said to differ on a move.
-- Size: a script runs 1,000 candidates and a line of 100,000 entries through the built program, alone
-  and on a ballot of 200 such contests. It also runs lines of 100,000 digits, names with tabs and
-  skipped ranks, and a name of 1,000 words.
+The program hasn't been tried with a real screen reader.
 
-Counting with its reasons, corrections, the conversation and a whole ballot are also each compared
-with a plain model. It hasn't been tried with a real screen reader.
+## Changing it
+Run `stet prove --thorough` and `stet test --thorough --scripts` to check a change, and
+`stet prove --list-claims` to read exactly what's proved. [NOTES.md](NOTES.md) has the finer rules. To
+follow a typed line through the code, start at `Practice.respond` in
+[src/practice.stet](src/practice.stet).
