@@ -167,6 +167,7 @@ fn divides_into_runs(fragment: Name, name: Name) -> Bool {
 
   var ends = List<Size>(), earliest: Size = 0
   for at, word in fragment.words {
+    // The words so far fit. `ends` has each place where they can end, and `earliest` the first.
     invariant every end in ends { end <= name.joined.size }
     invariant are_ends(fragment.words[..at], name.words, ends)
     invariant is_earliest(fragment.words[..at], name.words, earliest)

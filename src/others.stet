@@ -183,8 +183,10 @@ proof fn others_need_no_more_ranks(
   if must_fill_gap(ballot, candidate, rank) { gap_keeps_its_rank(ballot, candidate, rank) }
 
   if kept.size < rank {
+    // They all come before the candidate.
     prove whole[..needed] == kept
   } else if must_fill_gap(ballot, candidate, rank) {
+    // The candidate takes the gap among them.
     prove whole[..needed] == kept[..rank - 1] + [[candidate]] + kept[rank..]
   } else {
     inserting_leaves_the_others(kept, rank - 1, candidate)

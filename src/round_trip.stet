@@ -36,8 +36,8 @@ pub proof fn tidying_keeps_a_numeric_line(line: Str) {
 
   claim lines.tidy(line) == line
 
-  numeric_characters(line)
   prove unicode.trim(line) == line
+
   unicode.utf8_round_trips_text(line)
   unicode.utf8_round_trips_text(lines.tidy(line))
 }
@@ -108,13 +108,4 @@ proof fn normalized_line_is_no_pad_line(candidates: [Name], ranking: Ballot) {
   require is_on_roster(candidates, ranking), every marks in ranking { marks.size > 0 }
 
   claim not is_pad_line(candidates, normalized_line(ranking))
-}
-
-proof fn numeric_characters(text: [u8]) {
-  require is_numeric(text)
-  decreases text.size
-
-  claim every code in utf8_chars(text) { '0' <= code <= '>' }
-
-  if text.size > 0 { numeric_characters(text[1..]) }
 }

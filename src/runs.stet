@@ -206,12 +206,6 @@ proof fn front_fits_too(fragment: [Text], name: [Text], count: Int) {
     front = fragment[..fragment.size - 1]
     fits_by_its_end(fragment, name, name.size)
     fits_by_its_end(front, name, name.size)
-    prove every first in 0..name.size {
-      if fits_in_runs(front, name[..first]) { fits_in_runs(front, name) }
-    } by {
-      fits_by_its_end(front, name, first)
-    }
-
     front_fits_too(front, name, count)
   }
 }
