@@ -124,13 +124,13 @@ These are proved for every contest and every typed line:
 The proofs rest on some parts that are only tested, and they don't show that the program never crashes.
 These are only tested:
 
-- How a name is divided into words, and how case, accents, punctuation and invisible characters are
+- How a name or a title is divided into words, and how case, accents, signs and invisible characters are
   treated. So it's only tested that a whole name fits however it's spaced.
 - Which lines are taken for corrections, moves or a review, and that a well-formed one is understood.
-- That a tab gets the same reply as a space, every other control code the same as Ctrl-A, and a number
-  pad line the same as it would with greater-than signs.
-- The wording of questions, refusals, the greeting, `list`, `rules` and `help`, when a hint is given,
-  which rules are said to differ on a move, and that all of it is plain text.
+- That inside a line, a tab or an unusual space gets the same reply as a space, and any other control
+  code the same as Ctrl-A. That a number pad line gets the reply that it would with greater-than signs.
+- What's said in questions, refusals, the greeting, `list`, `rules` and `help`, when a hint is given,
+  and which rules are said to differ on a move. That everything is plain text with no control codes.
 - Reading the contest files, when the practice ends, and the exit codes.
 - Large inputs, up to 1,000 candidates, 200 contests and 100,000 entries in a line.
 
