@@ -37,8 +37,8 @@ None.
 
 ## Other rules that a user would notice
 Names:
-- No fit is preferred. `lee` is asked about if there's both a Lee and a Leena, even if one of them is
-  already ranked.
+- No fit is preferred, not even a whole name. `lee` is asked about if there's both a Lee and a Leena,
+  even if one of them is already ranked.
 - Apostrophes, what looks like one, and invisible characters are dropped, so `brie` doesn't fit
   O'Brien. Other punctuation separates words.
 - An entry with no letter that isn't just digits, such as `3.`, fits nobody, even if a name has those
